@@ -1,0 +1,65 @@
+// Descriptions of how different programs read an environment file.
+
+pub module
+
+// The defaults describe the plainest reader, which takes all that follows the = as the value.
+pub data Dialect {
+  name: Text,
+  names: Names = :identifiers,
+  allows_export: Bool = false,
+  lone_name: LoneName = :refused,
+  spaces: Spaces = :kept,
+  // The characters that count as spaces. Those at the start of a line are always skipped.
+  blanks: List<Char> = [' ', '\t'],
+  trailing_comments: TrailingComments = :never,
+  carriage_returns: CarriageReturns = :kept,
+  skips_byte_order_mark: Bool = false,
+  bad_lines: BadLines = :fatal,
+}
+
+pub type Names =
+  | identifiers  // ASCII letters, digits and underscores, with no digit first.
+  | words        // Anything without a space or an =.
+
+// What a line does if it has a name and no =.
+pub type LoneName =
+  | refused  // But "export NAME" is allowed, and does nothing.
+  | ignored
+  | inherits  // It sets the name to the caller's variable, if there is one.
+  | clears    // It withdraws the setting. Later references to it are empty.
+
+pub type Spaces =
+  | kept       // They're part of the value, and can't come before the =.
+  | trimmed    // They're dropped around the = and at the end of an unquoted value.
+  | end_value  // As in a shell, only a comment can follow an unquoted space.
+
+// Where a # starts a comment in an unquoted value. A line that starts with one is always a comment.
+pub type TrailingComments =
+  | never
+  | after_space
+  | after_value  // The same, except that "A= #x" has the value "#x".
+  | anywhere
+
+pub type CarriageReturns =
+  | kept       // CR is an ordinary character.
+  | before_lf  // CR LF ends a line, and any other CR is an ordinary character.
+  | end_lines  // A lone CR ends a line too. Such a line is reported as unsupported.
+
+// What the reader does about a line that it can't read.
+pub type BadLines =
+  | fatal    // It refuses the whole file.
+  | skipped  // It carries on with the next line.
+
+const unicode_blanks: List<Char> = " \t\x0b\x0c\r\u{85}\u{a0}\u{1680}".char_list()
+  + "\u{2000}\u{2001}\u{2002}\u{2003}\u{2004}\u{2005}\u{2006}\u{2007}\u{2008}\u{2009}".char_list()
+  + "\u{200a}\u{2028}\u{2029}\u{202f}\u{205f}\u{3000}".char_list()
+
+// The --env-file option of docker run. Compose has other rules.
+pub const docker: Dialect = Dialect {
+  name: "docker",
+  names: :words,
+  lone_name: :inherits,
+  blanks: unicode_blanks,
+  carriage_returns: :before_lf,
+  skips_byte_order_mark: true,
+}

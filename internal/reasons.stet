@@ -1,0 +1,25 @@
+// Why a line can't be read.
+
+pub type Reason =
+  | bad_name
+  | export_prefix
+  | no_value
+  | misplaced_space
+  // The reader does something here that this package doesn't work out, such as running a command.
+  | unsupported(Char)
+
+pub Reason is Shown {
+  fn text(self) -> Text {
+    match self {
+      :bad_name => "the line doesn't start with a valid name and ="
+      :export_prefix => "an export prefix isn't allowed"
+      :no_value => "the name has no = after it"
+      :misplaced_space => "a space isn't allowed before the =, or in an unquoted value"
+      :unsupported(c) => "can't tell what the reader does with {shown(c)}"
+    }
+  }
+}
+
+fn shown(c: Char) -> Text {
+  if c.is_unsafe_to_print() { "U+{Int(c).hex(4).upper_ascii()}" } else { "'{c}'" }
+}

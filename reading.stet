@@ -1,0 +1,89 @@
+// What one dialect makes of a file.
+
+part of envfiles
+
+pub data Setting { name: Text, value: Text }
+
+// Lines are numbered from 1.
+pub data Problem { line: Int, reason: Reason }
+
+pub Problem is Shown {
+  fn text(self) -> Text { "line {@line}: {@reason}" }
+}
+
+// What one line does.
+pub type Meaning = sets(Setting) | clears(Text) | nothing | refused(Reason)
+
+pub type Reading {
+  pub readonly dialect: Dialect,
+  // The first item is for line 1, and the last is for whatever follows the last line feed.
+  pub readonly lines: List<Meaning>,
+  // A name that has been cleared has none.
+  values: Map<Text, Text?>,
+}
+
+// Returns the file's settings, and fails at the first line that can't be read, even if the dialect
+// would skip it.
+pub fn read(text: Str, dialect: Dialect, variables: Variables = Map()) -> List<Setting>
+    fails Problem {
+  reading = examine(text, dialect, variables)
+  if reading.problems().first() is some(problem) { fail problem }
+  reading.settings()
+}
+
+// Works out what each line means, and carries on past those that can't be read.
+pub fn examine(text: Str, dialect: Dialect, variables: Variables = Map()) -> Reading {
+  var lines = List<Meaning>(), values = Map<Text, Text?>()
+  for line in syntax.parse(text, dialect) {
+    meaning = meaning_of(line, dialect, variables)
+    match meaning {
+      :sets(setting) => values[setting.name] = some(setting.value)
+      :clears(name) => values[name] = none
+      :nothing | :refused(_) => {}
+    }
+
+    lines.push(meaning)
+  }
+
+  Reading { dialect, lines, values }
+}
+
+fn meaning_of(line: syntax.Line, dialect: Dialect, variables: Variables) -> Meaning {
+  match line {
+    :assignment(name, value) => :sets(Setting { name, value })
+    :lone_name(name) => match dialect.lone_name {
+      :inherits => :sets(Setting { name, value: variables.get(name) else return :nothing })
+      :clears => :clears(name)
+      :ignored | :refused => :nothing
+    }
+    :blank => :nothing
+    :bad(reason) => :refused(reason)
+  }
+}
+
+// Returns each name once, in order of first appearance, with the last value that it was given. If
+// the reading isn't usable, these are only what its other lines say.
+pub fn Reading.settings(self) -> List<Setting> {
+  @values.filter_map((name, value) => Setting { name, value: try value })
+}
+
+pub fn Reading.get(self, name: Str) -> Str? { try try @values.get(name) }
+
+pub fn Reading.problems(self) -> List<Problem> {
+  var problems = List<Problem>()
+  for index, meaning in @lines {
+    if meaning is :refused(reason) { problems.push(Problem { line: index + 1, reason }) }
+  }
+
+  problems
+}
+
+// Says whether the reader really ends up with these settings. It doesn't if it refuses the file,
+// and it may not if there's a line whose effect is unknown.
+pub fn Reading.is_usable(self) -> Bool {
+  not @lines.any(meaning => meaning is :refused(reason) and spoils_file(reason, @dialect))
+}
+
+fn spoils_file(reason: Reason, dialect: Dialect) -> Bool {
+  dialect.bad_lines is :fatal or reason is :unsupported(_)
+}
