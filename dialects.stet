@@ -10,8 +10,12 @@ pub data Dialect {
   lone_name: LoneName = :refused,
   spaces: Spaces = :kept,
   // The characters that count as spaces. Those at the start of a line are always skipped.
-  blanks: List<Char> = [' ', '\t'],
+  blanks: List<Blank> = [' ', '\t'],
   trailing_comments: TrailingComments = :never,
+  unquoted: Style = Style {},
+  quotes: List<Quote> = [],
+  after_quote: AfterQuote = :refused,
+  unclosed_quote: UnclosedQuote = :refused,
   carriage_returns: CarriageReturns = :kept,
   skips_byte_order_mark: Bool = false,
   bad_lines: BadLines = :fatal,
@@ -33,12 +37,67 @@ pub type Spaces =
   | trimmed    // They're dropped around the = and at the end of an unquoted value.
   | end_value  // As in a shell, only a comment can follow an unquoted space.
 
+pub type Blank = Char where it != '\n' and not ('!' <= it <= '~')
+
 // Where a # starts a comment in an unquoted value. A line that starts with one is always a comment.
 pub type TrailingComments =
   | never
   | after_space
   | after_value  // The same, except that "A= #x" has the value "#x".
   | anywhere
+
+// What's special in an unquoted value, or inside one kind of quotes.
+pub data Style {
+  escapes: List<Escape> = [],
+  // Whether a backslash makes any other character stand for itself. If not, the backslash stays.
+  escapes_anything: Bool = false,
+  // Characters that make the reader do something that this package can't follow.
+  unsupported: List<Char> = [],
+}
+
+// A backslash and then `letter` stands for `means`. If the letter is a line feed, the value carries
+// on in the next line.
+pub data Escape { letter: Char, means: Text }
+
+// Returns what a backslash and then this letter stand for, or none if that isn't an escape.
+pub fn Style.unescape(self, letter: Char) -> Text? {
+  if @escapes.first_where(escape => escape.letter == letter) is some(found) { return found.means }
+  if @escapes_anything { "{letter}" } else { none }
+}
+
+pub data Quote {
+  mark: Mark,
+  style: Style = Style {},
+  is_multiline: Bool = false,
+  closing: Closing = :unescaped,
+}
+
+pub table Mark | char: Char {
+  single       | '\''
+  double       | '"'
+  backtick     | '`'
+}
+
+// Returns the quote that a character opens. If two have that mark, the first counts.
+pub fn Dialect.quote_for(self, c: Char) -> read Quote? {
+  @quotes.first_where(quote => quote.mark.char == c)
+}
+
+// Which mark closes a quote.
+pub type Closing =
+  | unescaped  // The first that isn't part of an escape.
+  // The first with no backslash before it, even an escaped one, or else the last.
+  | not_after_backslash
+
+// What becomes of text, other than a comment, that follows a closing quote.
+pub type AfterQuote =
+  | refused
+  | ignored
+  | joined  // It's more of the value, as in a shell. A quote can then open anywhere in a value.
+
+pub type UnclosedQuote =
+  | refused
+  | literal  // The mark is an ordinary character.
 
 pub type CarriageReturns =
   | kept       // CR is an ordinary character.
@@ -59,7 +118,7 @@ pub const docker: Dialect = Dialect {
   name: "docker",
   names: :words,
   lone_name: :inherits,
-  blanks: unicode_blanks,
+  blanks: unicode_blanks.map(c => Blank(c)),
   carriage_returns: :before_lf,
   skips_byte_order_mark: true,
 }

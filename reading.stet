@@ -12,7 +12,12 @@ pub Problem is Shown {
 }
 
 // What one line does.
-pub type Meaning = sets(Setting) | clears(Text) | nothing | refused(Reason)
+pub type Meaning =
+  | sets(Setting)
+  | clears(Text)
+  | nothing
+  | continues(Int)  // It's part of a multi-line value that starts on that line.
+  | refused(Reason)
 
 pub type Reading {
   pub readonly dialect: Dialect,
@@ -39,7 +44,7 @@ pub fn examine(text: Str, dialect: Dialect, variables: Variables = Map()) -> Rea
     match meaning {
       :sets(setting) => values[setting.name] = some(setting.value)
       :clears(name) => values[name] = none
-      :nothing | :refused(_) => {}
+      :nothing | :continues(_) | :refused(_) => {}
     }
 
     lines.push(meaning)
@@ -57,6 +62,7 @@ fn meaning_of(line: syntax.Line, dialect: Dialect, variables: Variables) -> Mean
       :ignored | :refused => :nothing
     }
     :blank => :nothing
+    :continues(first_line) => :continues(first_line)
     :bad(reason) => :refused(reason)
   }
 }

@@ -5,6 +5,8 @@ pub type Reason =
   | export_prefix
   | no_value
   | misplaced_space
+  | unclosed_quote
+  | text_after_quote
   // The reader does something here that this package doesn't work out, such as running a command.
   | unsupported(Char)
 
@@ -15,6 +17,8 @@ pub Reason is Shown {
       :export_prefix => "an export prefix isn't allowed"
       :no_value => "the name has no = after it"
       :misplaced_space => "a space isn't allowed before the =, or in an unquoted value"
+      :unclosed_quote => "a quote isn't closed"
+      :text_after_quote => "there's text after the closing quote"
       :unsupported(c) => "can't tell what the reader does with {shown(c)}"
     }
   }

@@ -1,11 +1,24 @@
 // Splits a file into statements by one dialect's rules. It never sees a variable.
 
-import ../dialects { Dialect }
+import ../dialects { Dialect, Quote, Style }
+import ./pieces
 import ./reasons { Reason }
 
-pub type Line = assignment(Text, Text) | lone_name(Text) | blank | bad(Reason)
+pub type Line =
+  | assignment(Text, Text)
+  | lone_name(Text)
+  | blank
+  | continues(Int)  // It's part of the statement that starts on that line.
+  | bad(Reason)
 
-type Scanner { chars: [Char], dialect: read Dialect, at: Size = 0 }
+type Scanner {
+  chars: [Char],
+  dialect: read Dialect,
+  at: Size = 0,
+  // For each Mark, how far a search has gone without finding one that closes. This keeps many
+  // unclosed quotes from taking quadratic time.
+  searched: [Size; 3] = [0; 3],
+}
 
 // Returns one Line more than the text has line feeds, whatever the dialect.
 pub fn parse(text: Str, dialect: Dialect) -> List<Line> {
@@ -18,6 +31,8 @@ pub fn parse(text: Str, dialect: Dialect) -> List<Line> {
     source = chars[start..scanner.at]
     unsupported = source.first_where(c => is_unsupported(c, dialect))
     lines.push(if unsupported is some(c) { :bad(:unsupported(c)) } else { line })
+    first_line = lines.size
+    lines.grow_by(source.count(c => c == '\n'), :continues(first_line))
     scanner.at += 1
   }
 
@@ -41,7 +56,7 @@ fn is_identifier(name: [Char]) -> Bool {
 
 fn is_identifier_char(c: Char) -> Bool { c is 'a'..='z' | 'A'..='Z' | '0'..='9' | '_' }
 
-fn is_blank(c: Char, dialect: Dialect) -> Bool { c != '\n' and dialect.blanks.has(c) }
+fn is_blank(c: Char, dialect: Dialect) -> Bool { dialect.blanks.any(blank => blank == c) }
 
 fn Scanner.statement(edit self) -> Line fails Reason {
   @skip_blanks()
@@ -84,26 +99,79 @@ fn Scanner.name(edit self) -> Text fails Reason {
   }
 
   if not is_valid { fail :bad_name }
+
+  // Some readers take the quotes off a name, and others don't.
+  if dialect.quote_for(name[0]) is not none { fail :unsupported(name[0]) }
   Text.from_chars(name)
 }
 
 fn Scanner.value(edit self) -> Text fails Reason {
-  if @dialect.spaces is :trimmed { @skip_blanks() }
-  value = Text.from_chars(@unquoted())
+  dialect = @dialect
+  if dialect.spaces is :trimmed { @skip_blanks() }
+  value_start = @at
+  var value = ""
+  loop {
+    if @peek() is some(c)
+        and dialect.quote_for(c) is some(quote)
+        and @quoted(quote) is some(inside) {
+      pieces.decode(inside, quote.style, edit value)
+      if dialect.after_quote is :joined { continue }
+      @skip_blanks()
+      if dialect.after_quote is :refused and not @is_at_end_or_comment() { fail :text_after_quote }
+      return value
+    }
+
+    pieces.decode(@unquoted(value_start), dialect.unquoted, edit value)
+    if not @is_at_joined_quote() { break }
+  }
+
   @skip_blanks()
   if not @is_at_end_or_comment() { fail :misplaced_space }
   value
 }
 
-// Returns an unquoted value, without any spaces that the dialect drops from its end.
-fn Scanner.unquoted(edit self) -> [Char] {
-  start = @at
-  var end = start  // This is just past the last character that isn't a space.
-  while not @is_at_line_end() {
-    if @peek() == '#' and @starts_comment(start, end) { return @chars[start..end] }
-    if not @is_blank_at(@at) { end = @at + 1 } else if @dialect.spaces is :end_value { break }
+// Returns what's inside the quote that opens here, or none if its mark is an ordinary character.
+fn Scanner.quoted(edit self, quote: Quote) -> [Char]? fails Reason {
+  start = @at + 1
+  end = @find_closing(quote, start) else {
+    if @dialect.unclosed_quote is :literal { return none }
+    fail :unclosed_quote
+  }
 
-    @at += 1
+  @at = end + 1
+  @chars[start..end]
+}
+
+fn Scanner.find_closing(edit self, quote: Quote, start: Size) -> Size? {
+  if start <= @searched[Int(quote.mark)] { return none }
+  var at = start, fallback: Size? = none
+  while @chars.get(at) is some(c) and (quote.is_multiline or c != '\n') {
+    if c == quote.mark.char {
+      if quote.closing is :unescaped or @chars[at - 1] != '\\' { return at }
+      fallback = at
+    }
+
+    at += if quote.closing is :unescaped and @is_escape_at(at, quote.style) { 2 } else { 1 }
+  }
+
+  @searched[Int(quote.mark)] = at
+  fallback
+}
+
+// Returns an unquoted part of a value, without any spaces that the dialect drops from its end.
+fn Scanner.unquoted(edit self, value_start: Size) -> [Char] {
+  start = @at
+  var end = start  // This is just past the last character that isn't a bare space.
+  while not @is_at_line_end() {
+    if @at > start and @is_at_joined_quote() { return @chars[start..@at] }
+    if @peek() == '#' and @starts_comment(value_start, end) { return @chars[start..end] }
+    if @is_blank_at(@at) {
+      if @dialect.spaces is :end_value { break }
+      @at += 1
+    } else {
+      @at += if @is_escape_at(@at, @dialect.unquoted) { 2 } else { 1 }
+      end = @at
+    }
   }
 
   if @dialect.spaces is :kept { @chars[start..@at] } else { @chars[start..end] }
@@ -117,6 +185,14 @@ fn Scanner.starts_comment(self, start: Size, end: Size) -> Bool {
     :after_value => start < end < @at
     :anywhere => true
   }
+}
+
+fn Scanner.is_at_joined_quote(self) -> Bool {
+  @dialect.after_quote is :joined and @peek() is some(c) and @dialect.quote_for(c) is not none
+}
+
+fn Scanner.is_escape_at(self, at: Size, style: Style) -> Bool {
+  pieces.escape_at(@chars, at, style) is not none
 }
 
 fn Scanner.peek(self) -> Char? { try @chars.get(@at) }
