@@ -16,6 +16,8 @@ pub data Dialect {
   quotes: List<Quote> = [],
   after_quote: AfterQuote = :refused,
   unclosed_quote: UnclosedQuote = :refused,
+  // These apply wherever a Style has `expands`.
+  references: References = References {},
   carriage_returns: CarriageReturns = :kept,
   skips_byte_order_mark: Bool = false,
   bad_lines: BadLines = :fatal,
@@ -51,6 +53,10 @@ pub data Style {
   escapes: List<Escape> = [],
   // Whether a backslash makes any other character stand for itself. If not, the backslash stays.
   escapes_anything: Bool = false,
+  // Whether a $ can start a reference.
+  expands: Bool = false,
+  // Whether a ~ that comes first or after a colon is a home folder. That's reported as unsupported.
+  expands_tilde: Bool = false,
   // Characters that make the reader do something that this package can't follow.
   unsupported: List<Char> = [],
 }
@@ -98,6 +104,25 @@ pub type AfterQuote =
 pub type UnclosedQuote =
   | refused
   | literal  // The mark is an ordinary character.
+
+pub data References {
+  forms: Forms = :braced,
+  defaults: Defaults = :never,
+  unset: UnsetReference = :empty,
+  // Whether $$ stands for one $.
+  doubles_dollar: Bool = false,
+}
+
+pub type Forms =
+  | braced  // ${NAME}. Any other $ is an ordinary character.
+  | braced_or_bare  // $NAME too.
+  | shell  // Both, even in a default. Its other forms, such as $(date) and $1, are unsupported.
+
+// When ${NAME:-text} stands for the text.
+pub type Defaults = never | if_unset | if_unset_or_empty
+
+// What becomes of a reference to a name that isn't set.
+pub type UnsetReference = empty | kept | refused
 
 pub type CarriageReturns =
   | kept       // CR is an ordinary character.

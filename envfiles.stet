@@ -4,7 +4,9 @@ pub module
 
 part reading
 
+import system
 import ./dialects
+import ./internal/expansion { Scope, expand }
 import ./internal/reasons
 import ./internal/syntax
 

@@ -27,22 +27,45 @@ pub type Reading {
   values: Map<Text, Text?>,
 }
 
+// The values came to more than `max_total_size` bytes at this line.
+pub data TooLarge { line: Int }
+
+pub TooLarge is Shown {
+  fn text(self) -> Text { "line {@line}: the values are larger than max_total_size" }
+}
+
 // Returns the file's settings, and fails at the first line that can't be read, even if the dialect
 // would skip it.
-pub fn read(text: Str, dialect: Dialect, variables: Variables = Map()) -> List<Setting>
-    fails Problem {
-  reading = examine(text, dialect, variables)
+pub fn read(
+  text: Str,
+  dialect: Dialect,
+  variables: Variables = Map(),
+  max_total_size: Size = system.default_decode_limit,
+) -> List<Setting> fails Problem | TooLarge {
+  reading = examine(text, dialect, variables, max_total_size)
   if reading.problems().first() is some(problem) { fail problem }
   reading.settings()
 }
 
 // Works out what each line means, and carries on past those that can't be read.
-pub fn examine(text: Str, dialect: Dialect, variables: Variables = Map()) -> Reading {
-  var lines = List<Meaning>(), values = Map<Text, Text?>()
-  for line in syntax.parse(text, dialect) {
-    meaning = meaning_of(line, dialect, variables)
+//
+// References can double a value on every line, so pass `max_total_size` for a file that you don't
+// trust. It limits the bytes in all of the values together.
+pub fn examine(
+  text: Str,
+  dialect: Dialect,
+  variables: Variables = Map(),
+  max_total_size: Size = system.default_decode_limit,
+) -> Reading fails TooLarge {
+  var lines = List<Meaning>(), values = Map<Text, Text?>(), room: Size = max_total_size
+  for index, line in syntax.parse(text, dialect) {
+    scope = Scope { earlier: values, variables }
+    meaning = meaning_of(line, dialect, scope, room) else fail TooLarge { line: index + 1 }
     match meaning {
-      :sets(setting) => values[setting.name] = some(setting.value)
+      :sets(setting) => {
+        room = Size.of(room - setting.value.size) else fail TooLarge { line: index + 1 }
+        values[setting.name] = some(setting.value)
+      }
       :clears(name) => values[name] = none
       :nothing | :continues(_) | :refused(_) => {}
     }
@@ -53,11 +76,18 @@ pub fn examine(text: Str, dialect: Dialect, variables: Variables = Map()) -> Rea
   Reading { dialect, lines, values }
 }
 
-fn meaning_of(line: syntax.Line, dialect: Dialect, variables: Variables) -> Meaning {
+// Returns none if a value outgrows `room` while it's being expanded.
+fn meaning_of(line: syntax.Line, dialect: Dialect, scope: Scope, room: Size) -> Meaning? {
   match line {
-    :assignment(name, value) => :sets(Setting { name, value })
+    :assignment(name, pieces) => {
+      value = expand(pieces, dialect.references, scope, room) catch reason {
+        return :refused(reason)
+      }
+
+      :sets(Setting { name, value: try value })
+    }
     :lone_name(name) => match dialect.lone_name {
-      :inherits => :sets(Setting { name, value: variables.get(name) else return :nothing })
+      :inherits => :sets(Setting { name, value: scope.variables.get(name) else return :nothing })
       :clears => :clears(name)
       :ignored | :refused => :nothing
     }

@@ -7,6 +7,7 @@ pub type Reason =
   | misplaced_space
   | unclosed_quote
   | text_after_quote
+  | unset_reference(Text)
   // The reader does something here that this package doesn't work out, such as running a command.
   | unsupported(Char)
 
@@ -19,6 +20,7 @@ pub Reason is Shown {
       :misplaced_space => "a space isn't allowed before the =, or in an unquoted value"
       :unclosed_quote => "a quote isn't closed"
       :text_after_quote => "there's text after the closing quote"
+      :unset_reference(name) => "it refers to {name}, which isn't set"
       :unsupported(c) => "can't tell what the reader does with {shown(c)}"
     }
   }

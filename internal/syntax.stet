@@ -1,11 +1,11 @@
 // Splits a file into statements by one dialect's rules. It never sees a variable.
 
 import ../dialects { Dialect, Quote, Style }
-import ./pieces
+import ./pieces { Piece, is_identifier }
 import ./reasons { Reason }
 
 pub type Line =
-  | assignment(Text, Text)
+  | assignment(Text, List<Piece>)
   | lone_name(Text)
   | blank
   | continues(Int)  // It's part of the statement that starts on that line.
@@ -49,12 +49,6 @@ fn normalized(text: Str, dialect: Dialect) -> List<Char> {
 fn is_unsupported(c: Char, dialect: Dialect) -> Bool {
   c == '\0' or (c == '\r' and dialect.carriage_returns is :end_lines)
 }
-
-fn is_identifier(name: [Char]) -> Bool {
-  name.first() is some(first) and not first.is_digit() and name.all(is_identifier_char)
-}
-
-fn is_identifier_char(c: Char) -> Bool { c is 'a'..='z' | 'A'..='Z' | '0'..='9' | '_' }
 
 fn is_blank(c: Char, dialect: Dialect) -> Bool { dialect.blanks.any(blank => blank == c) }
 
@@ -105,24 +99,28 @@ fn Scanner.name(edit self) -> Text fails Reason {
   Text.from_chars(name)
 }
 
-fn Scanner.value(edit self) -> Text fails Reason {
+fn Scanner.value(edit self) -> List<Piece> fails Reason {
   dialect = @dialect
   if dialect.spaces is :trimmed { @skip_blanks() }
   value_start = @at
-  var value = ""
+  var value = List<Piece>()
   loop {
     if @peek() is some(c)
         and dialect.quote_for(c) is some(quote)
         and @quoted(quote) is some(inside) {
-      pieces.decode(inside, quote.style, edit value)
+      pieces.decode(inside, quote.style, dialect.references, edit value)
       if dialect.after_quote is :joined { continue }
       @skip_blanks()
       if dialect.after_quote is :refused and not @is_at_end_or_comment() { fail :text_after_quote }
       return value
     }
 
-    pieces.decode(@unquoted(value_start), dialect.unquoted, edit value)
+    part = @unquoted(value_start)
+    pieces.decode(part, dialect.unquoted, dialect.references, edit value)
     if not @is_at_joined_quote() { break }
+
+    // Shells differ over $'…' and $"…".
+    if part.last() == '$' and dialect.references.forms is :shell { fail :unsupported('$') }
   }
 
   @skip_blanks()

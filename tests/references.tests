@@ -1,0 +1,80 @@
+import envfiles { Dialect, Problem, TooLarge }
+import envfiles/dialects { Quote, References, Style }
+import ./helpers { shown, variables }
+
+fn expanding(references: References) -> Dialect {
+  Dialect {
+    name: "expanding",
+    unquoted: Style { expands: true },
+    quotes: [Quote { mark: :single }],
+    references,
+  }
+}
+
+// Returns the value of one line, where X is "x" and EMPTY is "".
+fn value_of(source: Str, references: References) -> Text {
+  given = variables([("X", "x"), ("EMPTY", "")])
+  envfiles.read("A={source}", expanding(references), given)[0].value
+}
+
+test "a reference sees the latest earlier line, then the variables, and no later line" {
+  text = [`A=${B}`, "B=1", `C=${B}`, `B=${B}2`, `D=${B}${E}`, "E=3"]
+  given = variables([("B", "given")])
+  expect shown(text.join("\n"), expanding(References {}), given)
+    == "A=<given> B=<12> C=<1> D=<12> E=<3>"
+}
+
+test "what a reference brings in isn't expanded again" {
+  text = [`A='${X}'`, `B=${A}`].join("\n")
+  expect shown(text, expanding(References {}), variables([("X", "x")])) == `A=<${X}> B=<${X}>`
+}
+
+test "the forms of a reference" {
+  expect value_of(`${X}y $X $1 ${X $`, References {}) == `xy $X $1 ${X $`
+  expect value_of(`${X}y $X-$Xy $1 $`, References { forms: :braced_or_bare }) == `xy x- $1 $`
+  expect value_of(`$${X} $$$X`, References { forms: :braced_or_bare, doubles_dollar: true })
+    == `${X} $x`
+}
+
+test "a shell's other forms aren't guessed at" {
+  source = each(`$(date)`, `$1`, `$$`, `${X%y}`, `${X`, `${X:-a`, `${X:-\}}`, `${}`, `${X:?no}`)
+  expect value_of(source, References {
+    forms: :shell,
+    defaults: :if_unset_or_empty,
+  }) fails Problem { reason: :unsupported(_), .. }
+}
+
+test "a name that isn't set" {
+  bare = References { forms: :braced_or_bare }
+  expect value_of(`$Y/${Y}`, bare) == "/"
+  expect value_of(`$Y/${Y}`, References { ..bare, unset: :kept }) == `$Y/${Y}`
+  expect value_of(`$EMPTY$Y`, References { ..bare, unset: :refused }) fails Problem {
+    reason: :unset_reference("Y"),
+    ..,
+  }
+}
+
+test "defaults" {
+  source = `${X:-a}/${EMPTY:-b}/${Y:-c}`
+  expect value_of(source, References {}) == source
+  expect value_of(source, References { defaults: :if_unset }) == "x//c"
+  expect value_of(source, References { defaults: :if_unset_or_empty }) == "x/b/c"
+}
+
+test "only a shell has references inside a default" {
+  source = `${Y:-${Z:-$X}1}/${X:-${Y:-a}2}`
+  expect value_of(source, References { forms: :shell, defaults: :if_unset }) == "x1/x"
+  expect value_of(source, References { defaults: :if_unset }) == `${Z:-$X1}/x2}`
+}
+
+test "a cleared name is empty, even if it's a variable" {
+  clearing = Dialect { ..expanding(References {}), lone_name: :clears }
+  expect shown("X\n" + `A=${X}`, clearing, variables([("X", "x")])) == "A=<>"
+}
+
+test "a limit stops a value that doubles on every line" {
+  text = "A=ab\n" + (`A=${A}${A}` + "\n").repeat(100)
+  dialect = expanding(References {})
+  expect envfiles.read(text, dialect, max_total_size: 14) fails TooLarge { line: 4 }
+  expect envfiles.read(text, dialect, max_total_size: 13) fails TooLarge { line: 3 }
+}
