@@ -133,17 +133,3 @@ pub type CarriageReturns =
 pub type BadLines =
   | fatal    // It refuses the whole file.
   | skipped  // It carries on with the next line.
-
-const unicode_blanks: List<Char> = " \t\x0b\x0c\r\u{85}\u{a0}\u{1680}".char_list()
-  + "\u{2000}\u{2001}\u{2002}\u{2003}\u{2004}\u{2005}\u{2006}\u{2007}\u{2008}\u{2009}".char_list()
-  + "\u{200a}\u{2028}\u{2029}\u{202f}\u{205f}\u{3000}".char_list()
-
-// The --env-file option of docker run. Compose has other rules.
-pub const docker: Dialect = Dialect {
-  name: "docker",
-  names: :words,
-  lone_name: :inherits,
-  blanks: unicode_blanks.map(c => Blank(c)),
-  carriage_returns: :before_lf,
-  skips_byte_order_mark: true,
-}

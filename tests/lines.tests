@@ -1,5 +1,6 @@
 import envfiles { Dialect, Problem }
-import envfiles/dialects { docker }
+import envfiles/dialects
+import envfiles/presets { docker }
 import ./helpers { shown, variables }
 
 const plain = Dialect { name: "plain" }

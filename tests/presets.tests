@@ -1,0 +1,38 @@
+import envfiles { Dialect }
+import envfiles/presets { docker, python_dotenv, shell }
+import ./helpers { variables }
+
+// Returns what the shell, docker and python-dotenv each give A, with ! for a spoiled file.
+fn three_ways(text: Str) -> Text {
+  [shell, docker, python_dotenv].map(dialect => value_of_a(text, dialect)).join("|")
+}
+
+fn value_of_a(text: Str, dialect: Dialect) -> Text {
+  reading = envfiles.examine(text, dialect, variables([("X", "x"), ("EMPTY", "")]))
+  if reading.is_usable() { reading.get("A") else "unset" } else { "!" }
+}
+
+test three_ways {
+  `A=plain`       => `plain|plain|plain`
+  `A="a b"`       => `a b|"a b"|a b`
+  `A=a b`         => `!|a b|a b`
+  `A=a #b`        => `a|a #b|a`
+  `A= #b`         => `| #b|#b`
+  `A = a`         => `!|!|a`
+  `export A=a`    => `a|!|a`
+  `A=$X`          => `x|$X|$X`
+  `A='${X}'`      => `${X}|'${X}'|x`
+  `A=${EMPTY:-d}` => `d|${EMPTY:-d}|`
+  `A='it'\''s'`   => `it's|'it'\''s'|unset`
+  `A=C:\new`      => `C:new|C:\new|C:\new`
+  `A="a\nb"`      => "a\\nb|\"a\\nb\"|a\nb"
+  "A=\"a\nb\""    => "a\nb|\"a|a\nb"
+  "A=a\\\nb"      => `ab|a\|a\`
+  "A=a\r\n"       => "a\r|a|a"
+  "A=a\u{a0}"     => "a\u{a0}|a\u{a0}|a"
+  "\u{feff}A=a"   => "!|a|unset"
+  `A=a~b`         => `a~b|a~b|a~b`
+  `A=/bin:~/bin`  => `!|/bin:~/bin|/bin:~/bin`
+  `A=a?b=1&c=2`   => `!|a?b=1&c=2|a?b=1&c=2`
+  `A=$'a'`        => `!|$'a'|$'a'`
+}
