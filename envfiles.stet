@@ -2,10 +2,10 @@
 
 pub module
 
-part reading
+part reading, spelling
 
 import system
-import ./dialects
+import ./dialects { Mark }
 import ./internal/expansion { Scope, expand }
 import ./internal/reasons
 import ./internal/syntax

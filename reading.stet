@@ -58,7 +58,7 @@ pub fn examine(
   max_total_size: Size = system.default_decode_limit,
 ) -> Reading fails TooLarge {
   var lines = List<Meaning>(), values = Map<Text, Text?>(), room: Size = max_total_size
-  for index, line in syntax.parse(text, dialect) {
+  for index, line in syntax.parse(text, dialect).lines {
     scope = Scope { earlier: values, variables }
     meaning = meaning_of(line, dialect, scope, room) else fail TooLarge { line: index + 1 }
     match meaning {

@@ -10,7 +10,7 @@ pub type Piece =
   | open_default(Text)  // ${NAME:-
   | close_default       // }
 
-// Adds the pieces of one quoted or unquoted part of a value.
+// Adds the pieces of one quoted or unquoted part of a value. Adjacent literals are merged.
 pub fn decode(chars: [Char], style: Style, references: References, edit value: List<Piece>)
     fails Reason {
   is_shell = references.forms is :shell
@@ -30,7 +30,7 @@ pub fn decode(chars: [Char], style: Style, references: References, edit value: L
     } else if c == '$' and style.expands and (is_shell or open_defaults == 0) {
       (piece, size) = dollar(chars[at..], references, can_close: at < last_brace)
       if piece is :open_default(_) { open_defaults += 1 }
-      value.push(piece)
+      if piece is :literal(_) { add_char(edit value, '$') } else { value.push(piece) }
       at += size
     } else {
       if style.unsupported.has(c) { fail :unsupported(c) }

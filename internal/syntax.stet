@@ -1,6 +1,6 @@
 // Splits a file into statements by one dialect's rules. It never sees a variable.
 
-import ../dialects { Dialect, Quote, Style }
+import ../dialects { Dialect, Mark, Quote, Style }
 import ./pieces { Piece, is_identifier }
 import ./reasons { Reason }
 
@@ -11,17 +11,25 @@ pub type Line =
   | continues(Int)  // It's part of the statement that starts on that line.
   | bad(Reason)
 
+// A quote that was searched to the end of the file, so that a later mark could still close it.
+pub data OpenQuote { mark: Mark, line: Int }
+
+pub data File { lines: List<Line>, open_quotes: List<OpenQuote> }
+
 type Scanner {
   chars: [Char],
   dialect: read Dialect,
   at: Size = 0,
+  // The line that the current statement starts on.
+  line: Int = 1,
+  open_quotes: List<OpenQuote> = [],
   // For each Mark, how far a search has gone without finding one that closes. This keeps many
   // unclosed quotes from taking quadratic time.
   searched: [Size; 3] = [0; 3],
 }
 
 // Returns one Line more than the text has line feeds, whatever the dialect.
-pub fn parse(text: Str, dialect: Dialect) -> List<Line> {
+pub fn parse(text: Str, dialect: Dialect) -> File {
   chars = normalized(text, dialect)
   var scanner = Scanner { chars, dialect }, lines = List<Line>()
   while scanner.at <= chars.size {
@@ -31,12 +39,12 @@ pub fn parse(text: Str, dialect: Dialect) -> List<Line> {
     source = chars[start..scanner.at]
     unsupported = source.first_where(c => is_unsupported(c, dialect))
     lines.push(if unsupported is some(c) { :bad(:unsupported(c)) } else { line })
-    first_line = lines.size
-    lines.grow_by(source.count(c => c == '\n'), :continues(first_line))
+    lines.grow_by(source.count(c => c == '\n'), :continues(scanner.line))
+    scanner.line = lines.size + 1
     scanner.at += 1
   }
 
-  lines
+  File { lines, open_quotes: scanner.open_quotes }
 }
 
 fn normalized(text: Str, dialect: Dialect) -> List<Char> {
@@ -153,6 +161,10 @@ fn Scanner.find_closing(edit self, quote: Quote, start: Size) -> Size? {
   }
 
   @searched[Int(quote.mark)] = at
+  if quote.is_multiline {
+    @open_quotes.push(OpenQuote { mark: quote.mark, line: @line })
+  }
+
   fallback
 }
 

@@ -1,4 +1,5 @@
 import envfiles { Dialect, Variables }
+import envfiles/presets
 
 // Reads a file, and returns its settings in the form "A=<1> B=<2>".
 pub fn shown(text: Str, dialect: Dialect, variables: Variables = Map()) -> Text {
@@ -8,4 +9,39 @@ pub fn shown(text: Str, dialect: Dialect, variables: Variables = Map()) -> Text 
 
 pub fn variables(pairs: [(Str, Str)]) -> Variables {
   Map.of(pairs, ((name, value)) => (copy name, copy value))
+}
+
+// Random text seldom has anything that a dialect cares about, so tests build theirs from these.
+pub table Fragment | text: Str {
+  letter           | "n"
+  accent           | "é"
+  space            | " "
+  hash             | "#"
+  single           | "'"
+  double           | `"`
+  backtick         | "`"
+  backslash        | `\`
+  dollar           | "$"
+  bare             | "$A"
+  braced           | `${B}`
+  open_default     | `${C:-`
+  close            | `}`
+  tilde            | "~"
+  line_feed        | "\n"
+  carriage_return  | "\r"
+}
+
+pub fn joined(fragments: [Fragment]) -> Text { fragments.map(fragment => fragment.text).join("") }
+
+// A preset or a generated dialect.
+pub type Reader = shell | docker | python_dotenv | other(Dialect)
+pub type Readers = List<Reader> where 1 <= it.size <= 3
+
+pub fn dialects_of(readers: Readers) -> List<Dialect> {
+  readers.map(reader => match reader {
+    :shell => presets.shell
+    :docker => presets.docker
+    :python_dotenv => presets.python_dotenv
+    :other(dialect) => dialect
+  })
 }

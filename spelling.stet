@@ -1,0 +1,86 @@
+// Finds a way to write a value that several dialects read alike. It proposes a few spellings, and
+// the real parser decides.
+
+part of envfiles
+
+type Escaping = never | where_needed | wherever_possible
+
+// Returns an assignment, ending in a line feed, that gives `name` this value in every dialect,
+// whatever the variables are. Returns none if it finds no such spelling.
+pub fn spell(name: Str, value: Str, dialects: [Dialect]) -> Text? {
+  spell_avoiding([], name, value, dialects)
+}
+
+// The same, but without the marks of quotes that an earlier line has left open.
+fn spell_avoiding(open_marks: [Mark], name: Str, value: Str, dialects: [Dialect]) -> Text? {
+  for escaping in Escaping.all {
+    for mark in ["", "'", `"`, "`"] {
+      line = "{name}={mark}{escaped(value, mark, escaping, dialects)}{mark}\n"
+      if is_acceptable(line, open_marks, name, value, dialects) { return line }
+    }
+  }
+
+  // Where quotes are joined, each kind can hold the other's mark.
+  joined = "{name}='{value.replace("'", `'"'"'`)}'\n"
+  if is_acceptable(joined, open_marks, name, value, dialects) { joined } else { none }
+}
+
+fn is_acceptable(
+  line: Str,
+  open_marks: [Mark],
+  name: Str,
+  value: Str,
+  dialects: [Dialect],
+) -> Bool {
+  not open_marks.any(mark => line.contains("{mark.char}"))
+    and dialects.all(dialect => reads_back(line, name, value, dialect))
+}
+
+// Says whether the text is just this assignment, with no reference in it, and nothing that would
+// run on into the lines after it.
+fn reads_back(text: Str, name: Str, value: Str, dialect: Dialect) -> Bool {
+  file = syntax.parse(text, dialect)
+  lines = file.lines
+  if lines.size < 2 or not file.open_quotes.is_empty() { return false }
+  :assignment(found_name, pieces) = lines[0] else return false
+  is_value = match pieces {
+    [] => value.is_empty()
+    [:literal(found_value)] => found_value == value
+    else => false
+  }
+
+  found_name == name
+    and is_value
+    and lines[1..lines.size - 1].all(line => line is :continues(_))
+    and lines[lines.size - 1] is :blank
+}
+
+fn escaped(value: Str, mark: Str, escaping: Escaping, dialects: [Dialect]) -> Text {
+  if escaping is :never { return value }
+  var forms = Map<Char, Text>(), text = ""
+  for c in value.chars {
+    text.add(forms.get_or_insert_by(c, () => form_of(c, mark, escaping, dialects)))
+  }
+
+  text
+}
+
+// Returns a way to write one character inside `mark`. If none suits every dialect, it returns the
+// character, which may yet do where it stands, as a $ does at the end of a value.
+fn form_of(c: Char, mark: Str, escaping: Escaping, dialects: [Dialect]) -> Text {
+  plain = "{c}"
+  if c is 'a'..='z' | 'A'..='Z' | '0'..='9' { return plain }
+  var forms: List<Text> = if escaping is :where_needed { [plain] } else { [] }
+  forms.push("\\{c}")
+  for dialect in dialects {
+    for style in [dialect.unquoted] + dialect.quotes.map(quote => quote.style) {
+      for escape in style.escapes {
+        if escape.means == plain { forms.push_unique("\\{escape.letter}") }
+      }
+    }
+  }
+
+  if c == '$' { forms.push("$$") }
+  forms.first_where(form => is_acceptable("A={mark}x{form}x{mark}\n", [], "A", "x{c}x", dialects))
+    else plain
+}
