@@ -62,7 +62,7 @@ pub data Style {
 }
 
 // A backslash and then `letter` stands for `means`. If the letter is a line feed, the value carries
-// on in the next line.
+// on in the next line, except in a quote that isn't multi-line.
 pub data Escape { letter: Char, means: Text }
 
 // Returns what a backslash and then this letter stand for, or none if that isn't an escape.

@@ -2,7 +2,7 @@
 
 pub module
 
-part reading, spelling
+part reading, spelling, comparison
 
 import system
 import ./dialects { Mark }

@@ -25,6 +25,7 @@ pub type Reading {
   pub readonly lines: List<Meaning>,
   // A name that has been cleared has none.
   values: Map<Text, Text?>,
+  open_quotes: List<syntax.OpenQuote>,
 }
 
 // The values came to more than `max_total_size` bytes at this line.
@@ -57,8 +58,9 @@ pub fn examine(
   variables: Variables = Map(),
   max_total_size: Size = system.default_decode_limit,
 ) -> Reading fails TooLarge {
+  file = syntax.parse(text, dialect)
   var lines = List<Meaning>(), values = Map<Text, Text?>(), room: Size = max_total_size
-  for index, line in syntax.parse(text, dialect).lines {
+  for index, line in file.lines {
     scope = Scope { earlier: values, variables }
     meaning = meaning_of(line, dialect, scope, room) else fail TooLarge { line: index + 1 }
     match meaning {
@@ -73,7 +75,7 @@ pub fn examine(
     lines.push(meaning)
   }
 
-  Reading { dialect, lines, values }
+  Reading { dialect, lines, values, open_quotes: file.open_quotes }
 }
 
 // Returns none if a value outgrows `room` while it's being expanded.

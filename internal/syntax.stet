@@ -157,7 +157,8 @@ fn Scanner.find_closing(edit self, quote: Quote, start: Size) -> Size? {
       fallback = at
     }
 
-    at += if quote.closing is :unescaped and @is_escape_at(at, quote.style) { 2 } else { 1 }
+    is_escape = quote.closing is :unescaped and @is_escape_at(at, quote.style)
+    at += if is_escape and @chars[at + 1] != '\n' { 2 } else { 1 }
   }
 
   @searched[Int(quote.mark)] = at

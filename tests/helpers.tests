@@ -1,9 +1,12 @@
 import envfiles { Dialect, Variables }
 import envfiles/presets
 
+// A damaged copy of a test's input can double a value on every line.
+pub const test_limit = 1_000_000
+
 // Reads a file, and returns its settings in the form "A=<1> B=<2>".
 pub fn shown(text: Str, dialect: Dialect, variables: Variables = Map()) -> Text {
-  settings = envfiles.read(text, dialect, variables)
+  settings = envfiles.read(text, dialect, variables, max_total_size: test_limit)
   settings.map(setting => "{setting.name}=<{setting.value}>").join(" ")
 }
 

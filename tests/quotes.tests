@@ -47,6 +47,12 @@ test "an unclosed quote" {
   expect shown("A='1\nB='2'", Dialect { ..quoting, unclosed_quote: :literal }) == "A=<'1> B=<2>"
 }
 
+test "an escape doesn't carry a single-line quote into the next line" {
+  quote = Quote { mark: :single, style: Style { escapes_anything: true } }
+  lenient = Dialect { ..quoting, quotes: [quote], unclosed_quote: :literal }
+  expect shown("A='\\\nB=''", lenient) == `A=<'\> B=<>`
+}
+
 test "text after a closing quote" {
   text = `A='a' b"c" #d`
   expect shown(text, quoting) fails Problem { reason: :text_after_quote, .. }

@@ -1,6 +1,6 @@
 import envfiles { Dialect, Problem, TooLarge }
 import envfiles/dialects { Quote, References, Style }
-import ./helpers { shown, variables }
+import ./helpers { shown, test_limit, variables }
 
 fn expanding(references: References) -> Dialect {
   Dialect {
@@ -14,7 +14,7 @@ fn expanding(references: References) -> Dialect {
 // Returns the value of one line, where X is "x" and EMPTY is "".
 fn value_of(source: Str, references: References) -> Text {
   given = variables([("X", "x"), ("EMPTY", "")])
-  envfiles.read("A={source}", expanding(references), given)[0].value
+  envfiles.read("A={source}", expanding(references), given, test_limit)[0].value
 }
 
 test "a reference sees the latest earlier line, then the variables, and no later line" {

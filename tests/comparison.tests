@@ -1,0 +1,128 @@
+import envfiles { Disagreement, Meaning, Rival, Setting, compare }
+import envfiles/presets { docker, python_dotenv, shell }
+import ./helpers { Fragment, Readers, dialects_of, joined, variables }
+
+fn sets(name: Str, value: Str) -> Meaning { :sets(Setting { name, value }) }
+
+fn names(settings: [Setting]) -> Text { settings.map(setting => setting.name).join(" ") }
+
+test "a disagreement has each rival value, and a spelling for it if there's one" {
+  comparison = compare("A=1\nB=\"x\"\n", [shell, docker, python_dotenv])
+  expect comparison.portable == [Setting { name: "A", value: "1" }]
+  expect not comparison.is_clean()
+  expect comparison.disagreements == [
+    Disagreement {
+      line: 2,
+      source: `B="x"`,
+      rivals: [
+        Rival { dialects: ["shell", "python-dotenv"], meaning: sets("B", "x"), spelling: "B=x\n" },
+        Rival { dialects: ["docker"], meaning: sets("B", `"x"`), spelling: none },
+      ],
+    },
+  ]
+}
+
+test "nothing is portable while a reader refuses the file" {
+  comparison = compare("A=1\nexport B=2\n", [shell, docker])
+  expect comparison.portable == [] and names(comparison.blocked) == "A"
+  expect comparison.disagreements[0].rivals.map(rival => rival.spelling) == [some("B=2\n"), none]
+}
+
+test "an empty value isn't the same as none" {
+  comparison = compare("A=\nA\n", [docker, python_dotenv])
+  expect comparison.portable == [] and comparison.blocked == []
+  expect comparison.disagreements.map(each => each.line) == [2]
+}
+
+test "a difference spreads through a reference, even from a line that's overridden" {
+  comparison = compare([`A=a\b`, `B=${A}`, "A=c"].join("\n"), [shell, python_dotenv])
+  expect names(comparison.portable) == "A"
+  expect comparison.disagreements.map(each => each.line) == [1, 2]
+}
+
+test "a line that nobody can read isn't a disagreement, but it's reported" {
+  comparison = compare("A=1\n=2\n", [shell, docker, python_dotenv])
+  expect comparison.disagreements == [] and comparison.unreadable_lines == [2]
+  expect not comparison.is_clean()
+  expect compare(each("", "# note\nA=1\n"), [shell, docker, python_dotenv]).is_clean()
+}
+
+test "a line inside another reader's value gets no spelling" {
+  comparison = compare("A=\"x\nB=2\n\"\n", [shell, docker])
+  expect comparison.disagreements[1].rivals == [
+    Rival { dialects: ["shell"], meaning: :continues(1), spelling: none },
+    Rival { dialects: ["docker"], meaning: sets("B", "2"), spelling: none },
+  ]
+}
+
+test "a spelling doesn't close a quote that an earlier line left open" {
+  comparison = compare("A=it's\nB=a b\n", [shell, python_dotenv])
+  expect comparison.disagreements[1].rivals[1].spelling == "B=\"a b\"\n"
+}
+
+table Start | text: Str {
+  a         | "A="
+  b         | "B="
+  exported  | "export A="
+  spaced    | "B = "
+  lone      | "A"
+  nothing   | ""
+}
+
+table Wrapper | text: Str {
+  bare        | ""
+  single      | "'"
+  double      | `"`
+}
+
+type Value = List<Fragment> where it.size <= 3
+type Lines = List<(Start, Wrapper, Value)> where it.size <= 6
+
+fn file_of(lines: Lines) -> Text {
+  lines
+    .map(((start, wrapper, value)) => "{start.text}{wrapper.text}{joined(value)}{wrapper.text}\n")
+    .join("")
+}
+
+test "a setting is portable just when each dialect alone gives it that value" (
+  lines: Lines,
+  readers: Readers,
+) {
+  text = file_of(lines)
+  dialects = dialects_of(readers)
+  given = variables([("A", "given")])
+  alone = dialects.map(dialect => envfiles.examine(text, dialect, given))
+  expected = alone[0].settings().filter(
+    setting => alone.all(reading => reading.is_usable() and reading.settings().has(setting))
+  )
+  comparison = compare(text, dialects, given)
+  expect comparison.portable == expected
+
+  // No setting is lost without some line being blamed for it.
+  if comparison.is_clean() { expect alone.all(reading => reading.settings() == expected) }
+}
+
+test "every suggestion works where it's put" (lines: Lines, readers: Readers) {
+  text = file_of(lines)
+  dialects = dialects_of(readers)
+  given = variables([("A", "given")])
+  sources = text.split_inclusive('\n')
+  comparison = compare(text, dialects, given)
+  for disagreement in comparison.disagreements {
+    index = disagreement.line - 1
+    expect disagreement.rivals.sum(rival => rival.dialects.size) == dialects.size
+    for reading in comparison.readings {
+      expect disagreement.rivals.any(
+        rival => rival.meaning == reading.lines[index] and rival.dialects.has(reading.dialect.name)
+      )
+    }
+
+    for rival in disagreement.rivals {
+      spelling = rival.spelling else continue
+      mended = sources[..index].join("") + spelling + sources[index + 1..].join("")
+      for dialect in dialects {
+        expect envfiles.examine(mended, dialect, given).lines[index] == rival.meaning
+      }
+    }
+  }
+}
