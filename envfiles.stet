@@ -2,13 +2,14 @@
 
 pub module
 
-part reading, spelling, comparison
+part reading, spelling, comparison, report
 
 import system
 import ./dialects { Mark }
 import ./internal/expansion { Scope, expand }
 import ./internal/reasons
 import ./internal/syntax
+import ./internal/visible { visible }
 
 pub type Dialect = dialects.Dialect
 pub type Reason = reasons.Reason

@@ -1,5 +1,7 @@
 // Why a line can't be read.
 
+import ./visible { visible }
+
 pub type Reason =
   | bad_name
   | export_prefix
@@ -20,12 +22,8 @@ pub Reason is Shown {
       :misplaced_space => "a space isn't allowed before the =, or in an unquoted value"
       :unclosed_quote => "a quote isn't closed"
       :text_after_quote => "there's text after the closing quote"
-      :unset_reference(name) => "it refers to {name}, which isn't set"
-      :unsupported(c) => "can't tell what the reader does with {shown(c)}"
+      :unset_reference(name) => "it refers to {visible(name)}, which isn't set"
+      :unsupported(c) => "can't tell what the reader does with {visible("{c}")}"
     }
   }
-}
-
-fn shown(c: Char) -> Text {
-  if c.is_unsafe_to_print() { "U+{Int(c).hex(4).upper_ascii()}" } else { "'{c}'" }
 }

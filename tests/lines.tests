@@ -80,7 +80,7 @@ test "a line whose effect is unknown always spoils the file" {
   lenient = Dialect { ..plain, bad_lines: :skipped, carriage_returns: :end_lines }
   expect not envfiles.examine(each("A=\0", "# note\rA=1"), lenient).is_usable()
   expect "{envfiles.examine("A=\0", lenient).problems()[0]}"
-    == "line 1: can't tell what the reader does with U+0000"
+    == "line 1: can't tell what the reader does with <U+0000>"
 }
 
 test "every dialect numbers the lines alike" (text: Text, dialect: Dialect) {

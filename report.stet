@@ -1,0 +1,64 @@
+// A comparison, written out for a person.
+
+part of envfiles
+
+// The report holds the file's values, so keep it out of logs if those are secret.
+pub fn Comparison.report(self) -> Text {
+  var lines = List<Text>()
+  for disagreement in @disagreements {
+    lines.push("line {disagreement.line}: {visible(disagreement.source)}")
+    for rival in disagreement.rivals { lines.append(rival_lines(rival)) }
+  }
+
+  for line in @unreadable_lines {
+    lines.push("line {line} can't be read in any dialect")
+    for reading in @readings {
+      lines.push("  {reading.dialect.name}: {describe(reading.lines[line - 1])}")
+    }
+  }
+
+  spoiled =
+    @readings.filter(reading => not reading.is_usable()).map(reading => reading.dialect.name)
+  if spoiled.is_empty() {
+    lines.push("portable: {names_of(@portable)}")
+  } else {
+    lines.push("nothing is portable until the file is mended for {spoiled.join(", ")}")
+    lines.push("otherwise read alike: {names_of(@blocked)}")
+  }
+
+  lines.join("\n")
+}
+
+fn rival_lines(rival: Rival) -> List<Text> {
+  var lines: List<Text> = ["  {rival.dialects.join(", ")}: {describe(rival.meaning)}"]
+  if rival.spelling is some(spelling) {
+    // A multi-line spelling is lined up under its first line.
+    for index, line in spelling.trim_suffix("\n").split('\n').list() {
+      lines.push(
+        "    {if index == 0 { "for all, write" } else { "  and below it" }}: {visible(line)}"
+      )
+    }
+  } else if rival.meaning is :sets(_) {
+    lines.push("    no spelling was found for all")
+  }
+
+  lines
+}
+
+fn describe(meaning: Meaning) -> Text {
+  match meaning {
+    :sets(setting) => "{visible(setting.name)} is «{visible(setting.value)}»"
+    :clears(name) => "{visible(name)} is cleared"
+    :nothing => "sets nothing"
+    :continues(line) => "part of the value on line {line}"
+    :refused(reason) => "{reason}"
+  }
+}
+
+fn names_of(settings: [Setting]) -> Text {
+  if settings.is_empty() {
+    "(none)"
+  } else {
+    settings.map(setting => visible(setting.name)).join(", ")
+  }
+}

@@ -1,0 +1,44 @@
+import envfiles { compare }
+import envfiles/presets { docker, python_dotenv, shell }
+
+test "a report shows what can't be seen" {
+  expect compare("A=1\r\nB=2\u{a0}\nC=3\n", [shell, python_dotenv]).report() == """
+    line 1: A=1<CR>
+      shell: A is «1<CR>»
+        no spelling was found for all
+      python-dotenv: A is «1»
+        for all, write: A=1
+    line 2: B=2<U+00A0>
+      shell: B is «2<U+00A0>»
+        for all, write: B='2<U+00A0>'
+      python-dotenv: B is «2»
+        for all, write: B=2
+    portable: C
+    """
+}
+
+test "a report shows a multi-line spelling" {
+  expect compare(`A="1\n2"`, [python_dotenv, shell]).report() == """
+    line 1: A="1\\n2"
+      python-dotenv: A is «1<LF>2»
+        for all, write: A='1
+          and below it: 2'
+      shell: A is «1\\n2»
+        for all, write: A='1\\n2'
+    portable: (none)
+    """
+}
+
+test "a report says who can't use the file" {
+  expect compare("A=1\nexport B=2\n=3\n", [docker, python_dotenv]).report() == """
+    line 2: export B=2
+      docker: an export prefix isn't allowed
+      python-dotenv: B is «2»
+        for all, write: B=2
+    line 3 can't be read in any dialect
+      docker: the line doesn't start with a valid name and =
+      python-dotenv: the line doesn't start with a valid name and =
+    nothing is portable until the file is mended for docker
+    otherwise read alike: A
+    """
+}
