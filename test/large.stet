@@ -1,0 +1,37 @@
+// Compares files of about a megabyte, in shapes that a careless parser would take hours over.
+
+import envfiles { Dialect }
+import envfiles/dialects { Quote, Style }
+import envfiles/presets { docker, python_dotenv, shell }
+
+fn check(title: Str, text: Str, dialects: [Dialect], disagreements: Int, portable: Int) {
+  start = Clock.monotonic()
+  comparison = envfiles.compare(text, dialects)
+  report = comparison.report()
+  Console.print("{title}: {text.size} bytes in {Clock.monotonic() - start}, report {report.size}")
+  found = (comparison.disagreements.size, comparison.portable.size)
+  if found != (disagreements, portable) { panic("{title}: got {found}") }
+}
+
+fn numbered(value: Str) -> Text { List.filled_by(50_000, i => "NAME_{i}={value}\n").join("") }
+
+fn main() {
+  all = [shell, docker, python_dotenv]
+  check("plain lines", numbered("some/value"), all, 0, 50_000)
+  check("quoted lines", numbered(`"value"`), all, 50_000, 0)
+  check("no spelling", numbered(`"it's $5"`), all, 50_000, 0)
+  check("one long value", "A=\"{"a b\n".repeat(250_000)}\"\n", [shell, python_dotenv], 0, 1)
+  check("open references", "A={`${A:-`.repeat(200_000)}\n", all, 1, 0)
+  check("deep defaults", "A={`${A:-`.repeat(200_000)}{"\}".repeat(200_000)}\n", all, 1, 0)
+
+  // Each mark opens a quote, which every later mark fails to close.
+  quote = Quote { mark: :double, style: Style { escapes_anything: true }, is_multiline: true }
+  joining = Dialect {
+    name: "joining",
+    quotes: [quote],
+    after_quote: :joined,
+    unclosed_quote: :literal,
+  }
+
+  check("open quotes", numbered(`\"\"\"\"\"`), [joining, docker], 0, 50_000)
+}
