@@ -35,14 +35,63 @@ pub fn compare(
 ) -> Comparison fails TooLarge {
   require not dialects.is_empty()
 
+  claim if succeeds { result.readings.size == dialects.size }
+  claim if succeeds {
+    every i, reading in result.readings {
+      identical(reading, examine(text, dialects[i], variables, max_total_size))
+    }
+  }
+
+  // What's portable has that value for every reader, and none of them gives up on the file.
+  claim if succeeds {
+    every setting in result.portable {
+      every reading in result.readings {
+        reading.get(setting.name) == setting.value and reading.is_usable()
+      }
+    }
+  }
+
+  claim if succeeds {
+    every setting: Setting {
+      if result.readings.all(
+        reading => reading.get(setting.name) == setting.value and reading.is_usable()
+      ) {
+        result.portable.has(setting)
+      }
+    }
+  }
+
+  // A line is pointed out just when two readers differ over it.
+  claim if succeeds {
+    every line in 1..=result.readings[0].lines.size {
+      result.disagreements.any(each => each.line == line) == is_disputed(line, result.readings)
+    }
+  }
+
+  claim if succeeds {
+    every disagreement in result.disagreements {
+      every rival in disagreement.rivals { is_spelled_right(rival, dialects) }
+    }
+  }
+
   readings = dialects.map(dialect => examine(text, dialect, variables, max_total_size))
   agreed = readings[0].settings().filter(setting => is_agreed(setting, readings))
   is_usable = readings.all(reading => reading.is_usable())
 
   var disagreements = List<Disagreement>(), unreadable_lines = List<Int>()
-  for index, source in text.split('\n').list() {
+  sources = text.split('\n').list()
+  for index, first in readings[0].lines {
+    invariant every each in disagreements { each.line <= index }
+    invariant every done in 1..=index {
+      disagreements.any(each => each.line == done) == is_disputed(done, readings)
+    }
+
+    invariant every each in disagreements {
+      every rival in each.rivals { is_spelled_right(rival, dialects) }
+    }
+
     line = index + 1
-    first = readings[0].lines[index]
+    source = sources[index]
     if not readings.all(reading => has_same_effect(reading.lines[index], first)) {
       disagreements.push(Disagreement { line, source, rivals: rivals_at(line, readings, dialects) })
     } else if first is :refused(_) {
@@ -57,6 +106,27 @@ pub fn compare(
     disagreements,
     unreadable_lines,
   }
+}
+
+spec fn is_disputed(line: Int, readings: [Reading]) -> Bool {
+  any a in readings {
+    any b in readings {
+      a.lines.get(line - 1) is some(one)
+        and b.lines.get(line - 1) is some(other)
+        and differs(one, other)
+    }
+  }
+}
+
+spec fn differs(one: Meaning, other: Meaning) -> Bool {
+  (one is :sets(_) | :clears(_) and one != other)
+    or (one is :refused(_) and other is not :refused(_))
+}
+
+spec fn is_spelled_right(rival: Rival, dialects: [Dialect]) -> Bool {
+  spelling = rival.spelling else return true
+  rival.meaning is :sets(setting)
+    and every dialect in dialects { reads_back(spelling, setting.name, setting.value, dialect) }
 }
 
 // Says whether every dialect can read every line, and reads it alike.
@@ -78,8 +148,12 @@ fn has_same_effect(a: Meaning, b: Meaning) -> Bool {
 }
 
 fn rivals_at(line: Int, readings: [Reading], dialects: [Dialect]) -> List<Rival> {
+  claim every rival in result { is_spelled_right(rival, dialects) }
+
   var rivals = List<Rival>()
   for reading in readings {
+    invariant every rival in rivals { is_spelled_right(rival, dialects) }
+
     meaning = reading.lines[line - 1]
     if edit rivals.first_where(rival => rival.meaning == meaning) is some(rival) {
       rival.dialects.push(reading.dialect.name)

@@ -27,6 +27,15 @@ pub type Reading {
   values: Map<Text, Text?>,
   open_quotes: List<syntax.OpenQuote>,
 }
+  claim holds_just(@values, @lines)
+
+// What the last line to set or clear this name did. The outer none means that there's no such line.
+spec fn last_given(lines: [Meaning], name: Text) -> Text?? {
+  last = lines.last() else return none
+  if last is :sets(setting) and setting.name == name { return some(some(setting.value)) }
+  if last is :clears(cleared) and cleared == name { return some(none) }
+  last_given(lines[..lines.size - 1], name)
+}
 
 // The values came to more than `max_total_size` bytes at this line.
 pub data TooLarge { line: Int }
@@ -43,6 +52,12 @@ pub fn read(
   variables: Variables = Map(),
   max_total_size: Size = system.default_decode_limit,
 ) -> List<Setting> fails Problem | TooLarge {
+  // No line is passed over.
+  claim if succeeds {
+    spec reading = examine(text, dialect, variables, max_total_size)
+    result == reading.settings() and every meaning in reading.lines { meaning is not :refused(_) }
+  }
+
   reading = examine(text, dialect, variables, max_total_size)
   if reading.problems().first() is some(problem) { fail problem }
   reading.settings()
@@ -57,12 +72,32 @@ pub fn examine(
   dialect: Dialect,
   variables: Variables = Map(),
   max_total_size: Size = system.default_decode_limit,
-) -> Reading fails TooLarge {
+) -> Reading fails TooLarge uses nothing {
+  claim if succeeds {
+    identical(result.dialect, dialect)
+      and result.lines.size == syntax.parse(text, dialect).lines.size
+  }
+
+  // A line's meaning comes from its own text, the lines before it and the variables.
+  claim if succeeds {
+    every i, line in syntax.parse(text, dialect).lines {
+      follows_from(result.lines[..i], line, result.lines[i], dialect, variables)
+    }
+  }
+
   file = syntax.parse(text, dialect)
   var lines = List<Meaning>(), values = Map<Text, Text?>(), room: Size = max_total_size
   for index, line in file.lines {
+    invariant lines.size == index
+    invariant every i in 0..index {
+      follows_from(lines[..i], file.lines[i], lines[i], dialect, variables)
+    }
+
+    invariant holds_just(values, lines)
+
     scope = Scope { earlier: values, variables }
     meaning = meaning_of(line, dialect, scope, room) else fail TooLarge { line: index + 1 }
+    prove follows_from(lines, line, meaning, dialect, variables)
     match meaning {
       :sets(setting) => {
         room = Size.of(room - setting.value.size) else fail TooLarge { line: index + 1 }
@@ -76,6 +111,26 @@ pub fn examine(
   }
 
   Reading { dialect, lines, values, open_quotes: file.open_quotes }
+}
+
+// The line has this meaning in a scope that holds just the earlier lines and the variables.
+spec fn follows_from(
+  earlier: [Meaning],
+  line: syntax.Line,
+  meaning: Meaning,
+  dialect: Dialect,
+  variables: Variables,
+) -> Bool {
+  any values: Map<Text, Text?> {
+    any room: Size {
+      holds_just(values, earlier)
+        and meaning_of(line, dialect, Scope { earlier: values, variables }, room) == meaning
+    }
+  }
+}
+
+spec fn holds_just(values: Map<Text, Text?>, lines: [Meaning]) -> Bool {
+  every name: Text { values.get(name) == last_given(lines, name) }
 }
 
 // Returns none if a value outgrows `room` while it's being expanded.
@@ -102,12 +157,29 @@ fn meaning_of(line: syntax.Line, dialect: Dialect, scope: Scope, room: Size) -> 
 // Returns each name once, in order of first appearance, with the last value that it was given. If
 // the reading isn't usable, these are only what its other lines say.
 pub fn Reading.settings(self) -> List<Setting> {
+  claim every setting in result { @get(setting.name) == setting.value }
+  claim every name: Text {
+    if @get(name) is not none { result.any(setting => setting.name == name) }
+  }
+
+  claim every i in 0..result.size {
+    every j in 0..i { result[i].name != result[j].name }
+  }
+
   @values.filter_map((name, value) => Setting { name, value: try value })
 }
 
-pub fn Reading.get(self, name: Str) -> Str? { try try @values.get(name) }
+pub fn Reading.get(self, name: Str) -> Str? {
+  claim result == (last_given(@lines, name) else none)
+
+  try try @values.get(name)
+}
 
 pub fn Reading.problems(self) -> List<Problem> {
+  claim every index, meaning in @lines {
+    if meaning is :refused(reason) { result.has(Problem { line: index + 1, reason }) }
+  }
+
   var problems = List<Problem>()
   for index, meaning in @lines {
     if meaning is :refused(reason) { problems.push(Problem { line: index + 1, reason }) }
@@ -119,6 +191,12 @@ pub fn Reading.problems(self) -> List<Problem> {
 // Says whether the reader really ends up with these settings. It doesn't if it refuses the file,
 // and it may not if there's a line whose effect is unknown.
 pub fn Reading.is_usable(self) -> Bool {
+  claim result == every meaning in @lines {
+    if meaning is :refused(reason) {
+      @dialect.bad_lines is :skipped and reason is not :unsupported(_)
+    }
+  }
+
   not @lines.any(meaning => meaning is :refused(reason) and spoils_file(reason, @dialect))
 }
 

@@ -8,11 +8,19 @@ type Escaping = never | where_needed | wherever_possible
 // Returns an assignment, ending in a line feed, that gives `name` this value in every dialect,
 // whatever the variables are. Returns none if it finds no such spelling.
 pub fn spell(name: Str, value: Str, dialects: [Dialect]) -> Text? {
+  claim if result is some(line) {
+    every dialect in dialects { reads_back(line, name, value, dialect) }
+  }
+
   spell_avoiding([], name, value, dialects)
 }
 
 // The same, but without the marks of quotes that an earlier line has left open.
 fn spell_avoiding(open_marks: [Mark], name: Str, value: Str, dialects: [Dialect]) -> Text? {
+  claim if result is some(line) {
+    every dialect in dialects { reads_back(line, name, value, dialect) }
+  }
+
   for escaping in Escaping.all {
     for mark in ["", "'", `"`, "`"] {
       line = "{name}={mark}{escaped(value, mark, escaping, dialects)}{mark}\n"

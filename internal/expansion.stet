@@ -14,6 +14,9 @@ pub fn Scope.get(self, name: Str) -> Str? {
 // Returns none as soon as the value has more than `room` bytes.
 pub fn expand(pieces: [Piece], references: References, scope: Scope, room: Size) -> Text?
     fails Reason {
+  claim if pieces.is_empty() { succeeds and result == "" }
+  claim if pieces is [:literal(text)] { succeeds and (result is none or result == text) }
+
   var value = ""
   var unused_defaults = 0  // This counts the open defaults that are being skipped.
   for piece in pieces {
