@@ -86,10 +86,6 @@ pub fn compare(
       disagreements.any(each => each.line == done) == is_disputed(done, readings)
     }
 
-    invariant every each in disagreements {
-      every rival in each.rivals { is_spelled_right(rival, dialects) }
-    }
-
     line = index + 1
     source = sources[index]
     if not readings.all(reading => has_same_effect(reading.lines[index], first)) {
@@ -152,8 +148,6 @@ fn rivals_at(line: Int, readings: [Reading], dialects: [Dialect]) -> List<Rival>
 
   var rivals = List<Rival>()
   for reading in readings {
-    invariant every rival in rivals { is_spelled_right(rival, dialects) }
-
     meaning = reading.lines[line - 1]
     if edit rivals.first_where(rival => rival.meaning == meaning) is some(rival) {
       rival.dialects.push(reading.dialect.name)

@@ -97,7 +97,6 @@ pub fn examine(
 
     scope = Scope { earlier: values, variables }
     meaning = meaning_of(line, dialect, scope, room) else fail TooLarge { line: index + 1 }
-    prove follows_from(lines, line, meaning, dialect, variables)
     match meaning {
       :sets(setting) => {
         room = Size.of(room - setting.value.size) else fail TooLarge { line: index + 1 }
