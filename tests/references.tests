@@ -1,5 +1,6 @@
 import envfiles { Dialect, Problem, TooLarge }
 import envfiles/dialects { Quote, References, Style }
+import envfiles/presets { python_dotenv, shell }
 import ./helpers { shown, test_limit, variables }
 
 fn expanding(references: References) -> Dialect {
@@ -77,4 +78,41 @@ test "a limit stops a value that doubles on every line" {
   dialect = expanding(References {})
   expect envfiles.read(text, dialect, max_total_size: 14) fails TooLarge { line: 4 }
   expect envfiles.read(text, dialect, max_total_size: 13) fails TooLarge { line: 3 }
+}
+
+type Name = a | b | c
+type Word = digit(u8) | reference(Name)
+type Words = List<Word> where it.size <= 3
+type Assignments = List<(Name, Words)> where it.size <= 8
+
+test "order and references agree with a plain list of assignments" (
+  file: Assignments,
+  given: Name,
+) {
+  // The variable comes first in the history, so that any line hides it.
+  var text = "", history: List<(Name, Text)> = [(given, "given")], order = List<Name>()
+  for (name, words) in file {
+    var source = "", value = ""
+    for word in words {
+      match word {
+        :digit(n) => {
+          source.add("{n}")
+          value.add("{n}")
+        }
+        :reference(other) => {
+          source.add("$\{{other.name}\}")
+          if history.last_where(entry => entry.0 == other) is some(entry) { value.add(entry.1) }
+        }
+      }
+    }
+
+    text.add("{name.name}={source}\n")
+    history.push((name, value))
+    order.push_unique(name)
+  }
+
+  expected =
+    order.map(name => "{name.name}=<{history.filter(entry => entry.0 == name).reversed()[0].1}>")
+  expect shown(text, each(shell, python_dotenv), variables([(given.name, "given")]))
+    == expected.join(" ")
 }
