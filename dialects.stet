@@ -20,6 +20,8 @@ pub data Dialect {
   references: References = References {},
   carriage_returns: CarriageReturns = :kept,
   skips_byte_order_mark: Bool = false,
+  // The most bytes that the reader allows in a line, not counting its line feed.
+  max_line_size: Size? = none,
   bad_lines: BadLines = :fatal,
 }
 

@@ -48,6 +48,7 @@ pub const docker: Dialect = Dialect {
   blanks: blanks(unicode_spaces),
   carriage_returns: :before_lf,
   skips_byte_order_mark: true,
+  max_line_size: 65_535,
 }
 
 // The function dotenv_values of python-dotenv 1.2. It expands references even in single quotes.

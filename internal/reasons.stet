@@ -9,6 +9,7 @@ pub type Reason =
   | misplaced_space
   | unclosed_quote
   | text_after_quote
+  | too_long
   | unset_reference(Text)
   // The reader does something here that this package doesn't work out, such as running a command.
   | unsupported(Char)
@@ -22,6 +23,7 @@ pub Reason is Shown {
       :misplaced_space => "a space isn't allowed before the =, or in an unquoted value"
       :unclosed_quote => "a quote isn't closed"
       :text_after_quote => "there's text after the closing quote"
+      :too_long => "the line is longer than the reader allows"
       :unset_reference(name) => "it refers to {visible(name)}, which isn't set"
       :unsupported(c) => "can't tell what the reader does with {visible("{c}")}"
     }

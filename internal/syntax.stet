@@ -31,15 +31,25 @@ type Scanner {
 // Returns one Line more than the text has line feeds, whatever the dialect.
 pub fn parse(text: Str, dialect: Dialect) -> File {
   chars = normalized(text, dialect)
+  line_sizes = text.split('\n').map(line => line.size)
   var scanner = Scanner { chars, dialect }, lines = List<Line>()
   while scanner.at <= chars.size {
     start = scanner.at
-    line = scanner.statement() catch reason { Line.bad(reason) }
+    var line = scanner.statement() catch reason { Line.bad(reason) }
     scanner.skip_while(c => c != '\n')
     source = chars[start..scanner.at]
-    unsupported = source.first_where(c => is_unsupported(c, dialect))
-    lines.push(if unsupported is some(c) { :bad(:unsupported(c)) } else { line })
-    lines.grow_by(source.count(c => c == '\n'), :continues(scanner.line))
+    line_count = 1 + source.count(c => c == '\n')
+    sizes = line_sizes[lines.size..lines.size + line_count]
+    if dialect.max_line_size is some(limit) and sizes.any(size => size > limit) {
+      line = :bad(:too_long)
+    }
+
+    if source.first_where(c => is_unsupported(c, dialect)) is some(c) {
+      line = :bad(:unsupported(c))
+    }
+
+    lines.push(line)
+    lines.grow_by(line_count - 1, :continues(scanner.line))
     scanner.line = lines.size + 1
     scanner.at += 1
   }

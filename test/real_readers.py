@@ -104,6 +104,8 @@ def main():
     count = int(sys.argv[1]) if len(sys.argv) > 1 else 3000
     rng = random.Random(int(sys.argv[2]) if len(sys.argv) > 2 else 1)
     files = [generate(rng) for _ in range(count)]
+    # These straddle docker's longest line, at places that it doesn't skip.
+    files[0], files[10] = f"A={'x' * 65_533}\n", f"A={'x' * 65_534}\n"
     logging.disable()
     mismatches = 0
     with tempfile.TemporaryDirectory() as folder:

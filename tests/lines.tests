@@ -68,6 +68,15 @@ test "files that were saved on Windows" {
   expect shown("\u{feff}A=1", plain) fails Problem { reason: :bad_name, .. }
 }
 
+test "docker refuses a line of 64 KB" {
+  longest = "A={"x".repeat(65_533)}"
+  expect envfiles.examine("{longest}\nB=1", docker).is_usable()
+  expect shown("B=1\n{longest}{each("x", "\r")}\n", docker) fails Problem {
+    line: 2,
+    reason: :too_long,
+  }
+}
+
 test "a bad line spoils the file unless the dialect skips it" {
   bad_lines = each(dialects.BadLines.all)
   reading = envfiles.examine("A=1\n?\nB=2", Dialect { ..plain, bad_lines })
