@@ -110,7 +110,7 @@ def main():
     mismatches = 0
     with tempfile.TemporaryDirectory() as folder:
         driver, path = os.path.join(folder, "driver"), os.path.join(folder, "settings")
-        subprocess.run(["stet", "build", "test/driver/main.stet", "--dev", "-o", driver], check=True)
+        subprocess.run(["stet", "build", "tests/driver/main.stet", "--dev", "-o", driver], check=True)
         request = json.dumps({"files": files, "variables": VARIABLES}).encode()
         output = subprocess.run([driver], input=request, stdout=subprocess.PIPE, check=True).stdout
         answers = [json.loads(line) for line in output.splitlines()]

@@ -1,4 +1,4 @@
-// Lets real_readers.py call the package. It reads a Request as JSON, and prints the answers.
+// Lets test/real_readers.py call the package. It reads a Request as JSON, and prints the answers.
 
 import envfiles
 import io
