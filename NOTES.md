@@ -4,7 +4,9 @@
 - **Which value is the intended one?** A file doesn't say, and guessing could put the wrong password
   in it. So each rival value gets its own spelling, and the caller chooses.
 - **Is a good line portable when a reader refuses the whole file over another line?** No, since that
-  reader gives it no value at all.
+  reader gives it no value at all. It's listed as blocked instead.
+- **Is a disagreement about a line or a name?** A line. A name whose disputed line is overridden
+  later can still be portable, and the line is still pointed out, since references may see it.
 
 ## Rules that must always hold
 1. If I'm told that a setting is portable, every one of my readers gives it that same value.
@@ -15,3 +17,21 @@
 5. I get each name once, in the order that the file first sets it, with the last value that it's
    given.
 6. A line that can't be read is reported, and never guessed at or silently dropped.
+
+## Other rules
+- A reference prefers an earlier line to the caller's variable of that name. A reader that lets the
+  environment override the file, as python-dotenv's `load_dotenv` does by default, isn't modeled.
+- A shell's own variables, such as PWD, RANDOM and bash's read-only UID, get no special treatment.
+- For the shell, any line that isn't one assignment or `export NAME` spoils the file, even if a real
+  shell would carry on.
+- A spelling is a plain value. It never has a reference in it, so one for a line that had a
+  reference holds what that expanded to, which may come from the caller's variables.
+- A spelling ends in LF, even in a file whose lines end in CR LF.
+- No spelling is offered for a line that some dialect takes as part of an earlier value, and none
+  uses a quote mark that an earlier line left open.
+- A line that every dialect refuses is listed as unreadable, and isn't a disagreement.
+- Lines are counted by LF, from 1. A NUL is unsupported in every dialect, and so is a lone CR in one
+  that ends lines there.
+- The report shows characters that can't be seen as `<CR>` or `<U+00A0>`, even in a spelling. The
+  `spelling` field has the exact text.
+- `compare` needs at least one dialect.

@@ -1,4 +1,5 @@
-// Reads files of NAME=value lines by the rules of different programs.
+// Reads files of NAME=value lines by the rules of different programs, and finds the lines that they
+// understand differently. Start with `compare`, and the dialects in presets.stet.
 
 pub module
 
