@@ -7,6 +7,9 @@
   reader gives it no value at all. It's listed as blocked instead.
 - **Is a disagreement about a line or a name?** A line. A name whose disputed line is overridden
   later can still be portable, and the line is still pointed out, since references may see it.
+- **Does a line that clears a name give it a place in the order?** No, by rule 5. So `A`, `B=1`,
+  `A=2` gives B and then A, though python-dotenv's own dict has A first. A name that's set, cleared
+  and set again keeps its first place.
 
 ## Rules that must always hold
 1. If I'm told that a setting is portable, every one of my readers gives it that same value.

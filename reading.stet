@@ -153,8 +153,8 @@ fn meaning_of(line: syntax.Line, dialect: Dialect, scope: Scope, room: Size) -> 
   }
 }
 
-// Returns each name once, in order of first appearance, with the last value that it was given. If
-// the reading isn't usable, these are only what its other lines say.
+// Returns each name once, in the order that the file first sets it, with the last value that it was
+// given. If the reading isn't usable, these are only what its other lines say.
 pub fn Reading.settings(self) -> List<Setting> {
   claim every setting in result { @get(setting.name) == setting.value }
   claim every name: Text {
@@ -165,7 +165,16 @@ pub fn Reading.settings(self) -> List<Setting> {
     every j in 0..i { result[i].name != result[j].name }
   }
 
-  @values.filter_map((name, value) => Setting { name, value: try value })
+  // The order of `values` won't do, since a name also gets a place there by being cleared.
+  var settings = List<Setting>(), seen = Set<Str>()
+  for meaning in @lines {
+    :sets(first) = meaning else continue
+    if seen.has(first.name) { continue }
+    seen.add(first.name)
+    if @get(first.name) is some(value) { settings.push(Setting { name: first.name, value }) }
+  }
+
+  settings
 }
 
 pub fn Reading.get(self, name: Str) -> Str? {

@@ -1,6 +1,6 @@
 import envfiles { Dialect, Problem }
 import envfiles/dialects
-import envfiles/presets { docker }
+import envfiles/presets { docker, python_dotenv }
 import ./helpers { shown, variables }
 
 const plain = Dialect { name: "plain" }
@@ -8,6 +8,11 @@ const trimming = Dialect { ..plain, spaces: :trimmed }
 
 test "a name keeps its first place and takes its last value" {
   expect shown("B=1\nA=2\nB=3\n", plain) == "B=<3> A=<2>"
+}
+
+test "a line that clears a name doesn't give it a place, or take its place away" {
+  expect shown("A\nB=1\nA=2\n", python_dotenv) == "B=<1> A=<2>"
+  expect shown("A=1\nB=1\nA\nA=2\n", python_dotenv) == "A=<2> B=<1>"
 }
 
 test "blank lines and comments set nothing" {

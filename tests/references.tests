@@ -116,3 +116,49 @@ test "order and references agree with a plain list of assignments" (
   expect shown(text, each(shell, python_dotenv), variables([(given.name, "given")]))
     == expected.join(" ")
 }
+
+type Step = set(Name) | copy_of(Name, Name) | clear(Name)
+
+// Returns the value that the steps leave a name with. The outer none means that none of them names
+// it.
+fn value_after(steps: [Step], name: Name) -> Text?? {
+  for index, step in reverse steps {
+    match step {
+      :set(target) if target == name => return some(some("{index}"))
+      :copy_of(target, source) if target == name =>
+        return some(some((value_after(steps[..index], source) else some("given")) else ""))
+      :clear(target) if target == name => return some(none)
+      else => {}
+    }
+  }
+
+  none
+}
+
+test "every short file that sets, copies and clears names agrees with a plain model" {
+  var choices = List<Step>()
+  for name in Name.all {
+    choices.append([:set(name), :clear(name), :copy_of(name, :a)])
+  }
+
+  var files: List<List<Step>> = [[]]
+  for _ in 0..4 {
+    files = [[]] + files.flat_map(file => choices.map(step => file + [step]))
+  }
+
+  for steps in files {
+    var text = "", order = List<Name>()
+    for index, step in steps {
+      match step {
+        :set(name) => text.add("{name.name}={index}\n")
+        :copy_of(name, source) => text.add("{name.name}=$\{{source.name}\}\n")
+        :clear(name) => text.add("{name.name}\n")
+      }
+
+      if step is :set(name) | :copy_of(name, _) { order.push_unique(name) }
+    }
+
+    expected = order.filter_map(name => "{name.name}=<{try try value_after(steps, name)}>")
+    expect shown(text, python_dotenv, variables([("a", "given")])) == expected.join(" ")
+  }
+}
