@@ -11,6 +11,8 @@ pub data Dialect {
   spaces: Spaces = :kept,
   // The characters that count as spaces. Those at the start of a line are always skipped.
   blanks: List<Blank> = [' ', '\t'],
+  // More characters that are skipped at the start of a line, but are ordinary anywhere else.
+  leading_blanks: List<Blank> = [],
   trailing_comments: TrailingComments = :never,
   unquoted: Style = Style {},
   quotes: List<Quote> = [],

@@ -45,7 +45,7 @@ pub const docker: Dialect = Dialect {
   name: "docker",
   names: :words,
   lone_name: :inherits,
-  blanks: blanks(unicode_spaces),
+  leading_blanks: blanks(unicode_spaces),
   carriage_returns: :before_lf,
   skips_byte_order_mark: true,
   max_line_size: 65_535,

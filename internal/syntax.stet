@@ -71,7 +71,8 @@ fn is_unsupported(c: Char, dialect: Dialect) -> Bool {
 fn is_blank(c: Char, dialect: Dialect) -> Bool { dialect.blanks.any(blank => blank == c) }
 
 fn Scanner.statement(edit self) -> Line fails Reason {
-  @skip_blanks()
+  dialect = @dialect
+  @skip_while(c => is_blank(c, dialect) or dialect.leading_blanks.any(blank => blank == c))
   if @is_at_line_end() or @peek() == '#' { return :blank }
 
   is_exported = @skip_export()

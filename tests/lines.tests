@@ -30,6 +30,11 @@ test "names" {
   expect shown("1a.é#=x", docker) == "1a.é#=<x>"
 }
 
+test "docker skips any space before a name, and only refuses a space or a tab inside one" {
+  expect shown("\u{a0} \x0cA\u{a0}B=1\nexport\u{a0}C=2", docker) == "A\u{a0}B=<1> export\u{a0}C=<2>"
+  expect shown("A{each(" ", "\t")}B=1", docker) fails Problem { line: 1, reason: :bad_name }
+}
+
 test "export prefixes" {
   exporting = Dialect { ..plain, allows_export: true }
   expect shown("export \tA=1\nexport A\nexport=2\nexports=3", exporting)
