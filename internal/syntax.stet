@@ -76,7 +76,8 @@ fn Scanner.statement(edit self) -> Line fails Reason {
   if @is_at_line_end() or @peek() == '#' { return :blank }
 
   is_exported = @skip_export()
-  name = @name()
+  if is_exported and dialect.lone_name is not :refused and @is_at_comment() { return :blank }
+  name = @name(is_exported)
   name_end = @at
   if @dialect.spaces is not :kept { @skip_blanks() }
   if @peek() == '=' {
@@ -85,7 +86,7 @@ fn Scanner.statement(edit self) -> Line fails Reason {
     return :assignment(name, @value())
   }
 
-  if not @is_at_end_or_comment() { fail :bad_name }
+  if not @is_at_end_or_comment() { fail @refusal_at(@at, :bad_name) }
   if @dialect.lone_name is not :refused { return :lone_name(name) }
   if is_exported { :blank } else { fail :no_value }
 }
@@ -100,7 +101,7 @@ fn Scanner.skip_export(edit self) -> Bool fails Reason {
   true
 }
 
-fn Scanner.name(edit self) -> Text fails Reason {
+fn Scanner.name(edit self, is_exported: Bool) -> Text fails Reason {
   dialect = @dialect
   ends_at_hash = dialect.names is :words and dialect.trailing_comments is not :never
   start = @at
@@ -111,7 +112,16 @@ fn Scanner.name(edit self) -> Text fails Reason {
     :words => not name.is_empty()
   }
 
-  if not is_valid { fail :bad_name }
+  if not is_valid {
+    // A shell's export takes the quotes off its word and expands it, which may leave a good name.
+    if is_exported
+        and dialect.references.forms is :shell
+        and name.first_where(c => c is '\\' | '\'' | '"' | '$') is some(c) {
+      fail :unsupported(c)
+    }
+
+    fail @refusal_at(@at - 1, :bad_name)
+  }
 
   // Some readers take the quotes off a name, and others don't.
   if dialect.quote_for(name[0]) is not none { fail :unsupported(name[0]) }
@@ -143,8 +153,16 @@ fn Scanner.value(edit self) -> List<Piece> fails Reason {
   }
 
   @skip_blanks()
-  if not @is_at_end_or_comment() { fail :misplaced_space }
+  if not @is_at_end_or_comment() { fail @refusal_at(@at, :misplaced_space) }
   value
+}
+
+// A continued line is only followed inside a value. Anywhere else, the statement may yet be good.
+fn Scanner.refusal_at(self, at: Int, take reason: Reason) -> Reason {
+  is_continued = @chars.get(at) == '\\'
+    and @chars.get(at + 1) == '\n'
+    and @dialect.unquoted.unescape('\n') is not none
+  if is_continued { :unsupported('\\') } else { reason }
 }
 
 // Returns what's inside the quote that opens here, or none if its mark is an ordinary character.
@@ -225,9 +243,11 @@ fn Scanner.is_blank_at(self, at: Int) -> Bool {
 
 fn Scanner.is_at_line_end(self) -> Bool { @peek() is none or @peek() == '\n' }
 
-fn Scanner.is_at_end_or_comment(self) -> Bool {
-  @is_at_line_end() or (@peek() == '#' and @dialect.trailing_comments is not :never)
+fn Scanner.is_at_comment(self) -> Bool {
+  @peek() == '#' and @dialect.trailing_comments is not :never
 }
+
+fn Scanner.is_at_end_or_comment(self) -> Bool { @is_at_line_end() or @is_at_comment() }
 
 fn Scanner.skip_while(edit self, accepts: fn(Char) -> Bool) {
   while @at < @chars.size and accepts(@chars[@at]) { @at += 1 }

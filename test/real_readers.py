@@ -3,12 +3,14 @@
 
 Usage: real_readers.py [COUNT [SEED]]. A reader that isn't installed is left out.
 """
+import collections
 import http.server
 import importlib.util
 import json
 import logging
 import os
 import random
+import re
 import shutil
 import subprocess
 import sys
@@ -20,12 +22,19 @@ VARIABLES = {"X": "from x", "EMPTY": ""}
 STARTS = ["A=", "B=", "C="] * 12 + [
     "export A=", "export\tB=", " C=", "A =", "A = ", "a.b=", "'A'=", "\ufeffA=",
     "A", "X", "export B", "# ", "",
+    "export ", "export\u00a0A=", "A\u00a0B=", "\u00a0A=", "1A=", "=", "A\\\n=", "export \\\nA=",
 ]
 FRAGMENTS = ["a", "b", "n", "é"] * 3 + [
     " ", "\t", "\u00a0", "#", " #", "=", ":", "~", "-", "{", "}", "'", '"', "`", ";", "*",
     "\\", "\\\\", "\\'", '\\"', "\\$", "\\\n", "\n", "\r", "$", "$A", "$X", "${A}", "${B}", "${X}",
     "${", "${A:-", "${C:-d}", "${EMPTY:-d}", "${C:-$X}", "${A:-${B}}",
 ]
+
+# Every reader gets all of these. They straddle docker's longest line, and try each kind of space.
+CHOSEN_FILES = [f"A={'x' * size}{end}" for size in (65_533, 65_534) for end in ("\n", "")] + [
+    f"{space}A=1\nB{space}C={space}2{space}\n"
+    for space in " \t\x0b\x0c\r\x1c\x1f\x85\xa0\u1680\u180e\u2000\u200a\u200b\u2028\u202f\u3000"
+] + ["export # note\n", "A=1 \\\n\n", "export A \\\n\n", 'export "A=1"\n', "A\nB=1\nA=2\n"]
 
 
 def generate(rng):
@@ -80,8 +89,16 @@ def read_with_docker(path):
         )
         engine.shutdown()
     if run.returncode != 0:
+        assert b"invalid env file" in run.stderr, run.stderr
         return None
     return dict(entry.split("=", 1) for entry in json.loads(run.stdout) if "=" in entry)
+
+
+def python_statements(path):
+    import dotenv.parser
+
+    with open(path, encoding="utf-8") as file:
+        return list(dotenv.parser.parse_stream(file))
 
 
 def read_with_python(path):
@@ -89,23 +106,95 @@ def read_with_python(path):
 
     with unittest.mock.patch.dict(os.environ, VARIABLES, clear=True):
         values = dotenv.dotenv_values(path, encoding="utf-8")
-    return {name: value for name, value in values.items() if value is not None}
 
+    # Its dict gives a name a place even where it's cleared, and the package only where it's set.
+    names = [each.key for each in python_statements(path) if each.value is not None]
+    return {name: values[name] for name in names if values[name] is not None}
+
+
+def lines_that_python_skips(path):
+    # A statement's text starts with any blank lines before it.
+    return [
+        each.original.line + re.match(r"\s*", each.original.string)[0].count("\n")
+        for each in python_statements(path) if each.error
+    ]
+
+
+# A file that has only comments, and lines with one assignment or one export, by a shell's grammar.
+GAP = r"(?:[ \t]|\\\n)*"
+PART = r"""(?:\\.|\\\Z|'[^']*'|"(?:\\.|[^"\\])*"|[^ \t\n'"\\;&|<>()`])"""
+STATEMENT = rf"(?:[A-Za-z_](?:\w|\\\n)*={PART}*|export[ \t]{GAP}(?!#|\\\n){PART}+)"
+COMMENT = r"(?:#[^\n]*)?"
+LINE = rf"{GAP}(?:{COMMENT}|{STATEMENT}(?:[ \t]{GAP}{COMMENT})?)"
+ONLY_ASSIGNMENTS = re.compile(rf"(?:{LINE}\n)*{LINE}", re.ASCII | re.DOTALL)
+
+
+# Each check returns what's wrong with the package's answer about a file, or None.
+def check_shell(text, path, answer):
+    real = read_with_shell(path)
+    if not answer["is_usable"] and not ONLY_ASSIGNMENTS.fullmatch(text):
+        return None  # Any other command spoils the file, even if a shell would carry on.
+    ours = dict(answer["settings"]) if answer["is_usable"] else None
+    return None if real == ours else f"it reads {real}, and not {ours}"
+
+
+def check_in_order(real, answer):
+    theirs = None if real is None else [list(pair) for pair in real.items()]
+    ours = answer["settings"] if answer["is_usable"] else None
+    return None if theirs == ours else f"it reads {theirs}, and not {ours}"
+
+
+def check_docker(_text, path, answer):
+    return check_in_order(read_with_docker(path), answer)
+
+
+def check_python(_text, path, answer):
+    skipped = lines_that_python_skips(path)
+    if skipped != answer["bad_lines"]:
+        return f"it skips lines {skipped}, and not {answer['bad_lines']}"
+    return check_in_order(read_with_python(path), answer)
+
+
+# A preset may only give up on a file that has a match for `hard_forms`.
+Reader = collections.namedtuple("Reader", "name is_installed check hard_forms step")
 
 # These are in the order of the driver's answers. Docker starts slowly, so it gets every tenth file.
 READERS = [
-    ("shell", shutil.which("dash"), read_with_shell, 1),
-    ("docker", shutil.which("docker"), read_with_docker, 10),
-    ("python-dotenv", importlib.util.find_spec("dotenv"), read_with_python, 1),
+    Reader("shell", shutil.which("dash"), check_shell,
+           r"""[\0`;&|<>()~]|\$[-\d{[$?!#@*'"]|\\\n|export[ \t][^=\n]*['"\\$]""", 1),
+    Reader("docker", shutil.which("docker"), check_docker, r"\0", 10),
+    Reader("python-dotenv", importlib.util.find_spec("dotenv"), check_python,
+           r"""\0|\r(?!\n)|(?m:^)\s*(export\s+)?['"]|\$\{[^}:]*[$\\]""", 1),
 ]
+
+
+def compare(reader, cases, path):
+    """Prints each file that the reader and its preset differ over, and returns how many there are."""
+    mismatches, kinds = 0, collections.Counter()
+    for text, answer in cases:
+        if answer["is_unknown"]:
+            # The package promises nothing about such a file, and a shell might run it.
+            kinds["unsupported"] += 1
+            fault = None if re.search(reader.hard_forms, text) else "nothing in it is unsupported"
+        else:
+            kinds["with a bad line" if answer["bad_lines"] else "readable"] += 1
+            with open(path, "wb") as file:
+                file.write(text.encode())
+            fault = reader.check(text, path, answer)
+        if fault:
+            mismatches += 1
+            print(f"{reader.name}, given {text[:200]!r}: {fault[:500]}")
+
+    print(f"{reader.name}: {dict(kinds)}")
+    assert kinds["readable"] > len(cases) / 10, f"{reader.name} refuses nearly everything"
+    assert kinds["with a bad line"] > len(cases) / 20, f"{reader.name} refuses nearly nothing"
+    return mismatches
 
 
 def main():
     count = int(sys.argv[1]) if len(sys.argv) > 1 else 3000
     rng = random.Random(int(sys.argv[2]) if len(sys.argv) > 2 else 1)
-    files = [generate(rng) for _ in range(count)]
-    # These straddle docker's longest line, at places that it doesn't skip.
-    files[0], files[10] = f"A={'x' * 65_533}\n", f"A={'x' * 65_534}\n"
+    files = CHOSEN_FILES + [generate(rng) for _ in range(count)]
     logging.disable()
     mismatches = 0
     with tempfile.TemporaryDirectory() as folder:
@@ -116,23 +205,14 @@ def main():
         answers = [json.loads(line) for line in output.splitlines()]
         assert len(answers) == len(files)
 
-        for column, (name, is_installed, read, step) in enumerate(READERS):
-            if not is_installed:
-                print(f"{name}: not installed")
+        for column, reader in enumerate(READERS):
+            if not reader.is_installed:
+                print(f"{reader.name}: not installed")
                 continue
 
-            # The package promises nothing about a spoiled file, and a shell might run it.
-            cases = [(text, row[column]) for text, row in zip(files[::step], answers[::step])]
-            usable = [(text, answer) for text, answer in cases if answer["is_usable"]]
-            assert len(usable) > len(cases) / 10, f"{name} refuses nearly everything"
-            for text, answer in usable:
-                with open(path, "wb") as file:
-                    file.write(text.encode())
-                real, ours = read(path), dict(answer["settings"])
-                if real != ours:
-                    mismatches += 1
-                    print(f"{name} reads {text!r} as {real}, and not {ours}")
-            print(f"{name}: compared {len(usable)} of {len(cases)} files")
+            cases = [(text, row[column]) for text, row in zip(files, answers)]
+            chosen = len(CHOSEN_FILES)
+            mismatches += compare(reader, cases[:chosen] + cases[chosen::reader.step], path)
     sys.exit(1 if mismatches else 0)
 
 

@@ -36,3 +36,13 @@ test three_ways {
   `A=a?b=1&c=2`   => `!|a?b=1&c=2|a?b=1&c=2`
   `A=$'a'`        => `!|$'a'|$'a'`
 }
+
+test "a line that a shell may take as one assignment isn't called wrong" {
+  text = each("export \\\nA=1", "A\\\n=1", "A=1 \\\n\n", "export A \\\n\n", `export "A=1"`)
+  expect envfiles.examine(text, shell).lines[0] is :refused(:unsupported(_))
+}
+
+test "only python-dotenv takes an export of nothing as a comment" {
+  expect envfiles.examine("export # note", python_dotenv).lines == [:nothing]
+  expect envfiles.examine("export # note", shell).lines == [:refused(:bad_name)]
+}

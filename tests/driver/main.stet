@@ -7,11 +7,19 @@ import envfiles/presets
 
 data Request is Json { files: List<Text>, variables: Map<Text, Text> }
 
-data Answer is Json { is_usable: Bool, settings: List<(Text, Text)> }
+data Answer is Json {
+  is_usable: Bool,
+  // Whether some line is reported as unsupported, so that the package promises nothing.
+  is_unknown: Bool,
+  bad_lines: List<Int>,
+  settings: List<(Text, Text)>,
+}
 
 fn answer(reading: envfiles.Reading) -> Answer {
   Answer {
     is_usable: reading.is_usable(),
+    is_unknown: reading.problems().any(problem => problem.reason is :unsupported(_)),
+    bad_lines: reading.problems().map(problem => problem.line),
     settings: reading.settings().map(setting => (setting.name, setting.value)),
   }
 }
