@@ -33,6 +33,12 @@
 - A spelling ends in LF, even in a file whose lines end in CR LF.
 - No spelling is offered for a line that some dialect takes as part of an earlier value, and none
   uses a quote mark that an earlier line left open.
+- A spelling replaces the lines that its rival's dialects take as the statement. If another dialect's
+  value went on past those, the rest stay in the file, so there's no spelling unless every dialect
+  can read them by themselves.
+- No spelling is offered that might make a dialect refuse a reference to an unset name.
+- A spelling mends one statement. A later line can still set that name again, and a reader that
+  refuses the file over another line still does.
 - A line that every dialect refuses is listed as unreadable, and isn't a disagreement.
 - Lines are counted by LF, from 1. A NUL is unsupported in every dialect, and so is a lone CR in one
   that ends lines there.

@@ -21,9 +21,12 @@ pub data Disagreement { line: Int, source: Text, rivals: List<Rival> }
 pub data Rival {
   dialects: List<Text>,
   meaning: Meaning,
-  // If this meaning is the intended one, what to write in place of the assignment so that every
-  // dialect has it. It ends in a line feed.
+  // If this meaning is the intended one, what to write so that every dialect has it. It ends in a
+  // line feed, and goes in place of `line_count` lines.
   spelling: Text?,
+  // How many lines the statement takes, from the disagreement's line on. If these dialects differ
+  // over that, it's the fewest.
+  line_count: Size = 1,
 }
 
 // Reads the text in each dialect. `max_total_size` is as for `examine`, and applies to each.
@@ -89,7 +92,11 @@ pub fn compare(
     line = index + 1
     source = sources[index]
     if not readings.all(reading => has_same_effect(reading.lines[index], first)) {
-      disagreements.push(Disagreement { line, source, rivals: rivals_at(line, readings, dialects) })
+      disagreements.push(Disagreement {
+        line,
+        source,
+        rivals: rivals_at(index, sources, readings, dialects),
+      })
     } else if first is :refused(_) {
       unreadable_lines.push(line)
     }
@@ -143,29 +150,25 @@ fn has_same_effect(a: Meaning, b: Meaning) -> Bool {
   }
 }
 
-fn rivals_at(line: Int, readings: [Reading], dialects: [Dialect]) -> List<Rival> {
+fn rivals_at(index: Size, sources: [Str], readings: [Reading], dialects: [Dialect]) -> List<Rival> {
   claim every rival in result { is_spelled_right(rival, dialects) }
 
   var rivals = List<Rival>()
   for reading in readings {
-    meaning = reading.lines[line - 1]
+    meaning = reading.lines[index]
     if edit rivals.first_where(rival => rival.meaning == meaning) is some(rival) {
       rival.dialects.push(reading.dialect.name)
     } else {
-      spelling = spelling_at(line, meaning, readings, dialects)
-      rivals.push(Rival { dialects: [reading.dialect.name], meaning, spelling })
+      end = end_of_rival(index, meaning, readings)
+      spelling = spelling_in_place(index, end, meaning, sources, readings, dialects)
+      rivals.push(Rival {
+        dialects: [reading.dialect.name],
+        meaning,
+        spelling,
+        line_count: end - index,
+      })
     }
   }
 
   rivals
-}
-
-fn spelling_at(line: Int, meaning: Meaning, readings: [Reading], dialects: [Dialect]) -> Text? {
-  :sets(setting) = meaning else return none
-
-  // Nothing written here can help a dialect that takes this line as part of an earlier value.
-  if readings.any(reading => reading.lines[line - 1] is :continues(_)) { return none }
-
-  open_quotes = readings.flat_map(reading => reading.open_quotes.filter(quote => quote.line < line))
-  spell_avoiding(open_quotes.map(quote => quote.mark), setting.name, setting.value, dialects)
 }

@@ -3,7 +3,7 @@
 
 pub module
 
-part reading, spelling, comparison, report
+part reading, spelling, comparison, mending, report
 
 import system
 import ./dialects { Mark }

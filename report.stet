@@ -7,7 +7,7 @@ pub fn Comparison.report(self) -> Text {
   var lines = List<Text>()
   for disagreement in @disagreements {
     lines.push("line {disagreement.line}: {visible(disagreement.source)}")
-    for rival in disagreement.rivals { lines.append(rival_lines(rival)) }
+    for rival in disagreement.rivals { lines.append(rival_lines(rival, disagreement.line)) }
   }
 
   for line in @unreadable_lines {
@@ -29,7 +29,7 @@ pub fn Comparison.report(self) -> Text {
   lines.join("\n")
 }
 
-fn rival_lines(rival: Rival) -> List<Text> {
+fn rival_lines(rival: Rival, first_line: Int) -> List<Text> {
   var lines: List<Text> = ["  {rival.dialects.join(", ")}: {describe(rival.meaning)}"]
   if rival.spelling is some(spelling) {
     // A multi-line spelling is lined up under its first line.
@@ -37,6 +37,10 @@ fn rival_lines(rival: Rival) -> List<Text> {
       lines.push(
         "    {if index == 0 { "for all, write" } else { "  and below it" }}: {visible(line)}"
       )
+    }
+
+    if rival.line_count > 1 {
+      lines.push("    in place of lines {first_line} to {first_line + rival.line_count - 1}")
     }
   } else if rival.meaning is :sets(_) {
     lines.push("    no spelling was found for all")

@@ -21,6 +21,8 @@ fn main() {
   check("quoted lines", numbered(`"value"`), all, 50_000, 0)
   check("no spelling", numbered(`"it's $5"`), all, 50_000, 0)
   check("one long value", "A=\"{"a b\n".repeat(250_000)}\"\n", [shell, python_dotenv], 0, 1)
+  check("long statements", numbered("\"a\\\nb\""), [shell, python_dotenv], 50_000, 0)
+  check("overlapping values", numbered("x'\nB='"), [shell, python_dotenv], 100_000, 0)
   check("open references", "A={`${A:-`.repeat(200_000)}\n", all, 1, 0)
   check("deep defaults", "A={`${A:-`.repeat(200_000)}{"\}".repeat(200_000)}\n", all, 1, 0)
 

@@ -1,6 +1,6 @@
 import envfiles { Disagreement, Meaning, Rival, Setting, compare }
 import envfiles/presets { docker, python_dotenv, shell }
-import ./helpers { Fragment, Readers, dialects_of, joined, variables }
+import ./helpers { Lines, Readers, dialects_of, file_of, variables }
 
 fn sets(name: Str, value: Str) -> Meaning { :sets(Setting { name, value }) }
 
@@ -60,30 +60,6 @@ test "a spelling doesn't close a quote that an earlier line left open" {
   expect comparison.disagreements[1].rivals[1].spelling == "B=\"a b\"\n"
 }
 
-table Start | text: Str {
-  a         | "A="
-  b         | "B="
-  exported  | "export A="
-  spaced    | "B = "
-  lone      | "A"
-  nothing   | ""
-}
-
-table Wrapper | text: Str {
-  bare        | ""
-  single      | "'"
-  double      | `"`
-}
-
-type Value = List<Fragment> where it.size <= 3
-type Lines = List<(Start, Wrapper, Value)> where it.size <= 6
-
-fn file_of(lines: Lines) -> Text {
-  lines
-    .map(((start, wrapper, value)) => "{start.text}{wrapper.text}{joined(value)}{wrapper.text}\n")
-    .join("")
-}
-
 test "a setting is portable just when each dialect alone gives it that value" (
   lines: Lines,
   readers: Readers,
@@ -102,12 +78,9 @@ test "a setting is portable just when each dialect alone gives it that value" (
   if comparison.is_clean() { expect alone.all(reading => reading.settings() == expected) }
 }
 
-test "every suggestion works where it's put" (lines: Lines, readers: Readers) {
-  text = file_of(lines)
+test "the rivals cover every dialect" (lines: Lines, readers: Readers) {
   dialects = dialects_of(readers)
-  given = variables([("A", "given")])
-  sources = text.split_inclusive('\n')
-  comparison = compare(text, dialects, given)
+  comparison = compare(file_of(lines), dialects, variables([("A", "given")]))
   for disagreement in comparison.disagreements {
     index = disagreement.line - 1
     expect disagreement.rivals.sum(rival => rival.dialects.size) == dialects.size
@@ -115,14 +88,6 @@ test "every suggestion works where it's put" (lines: Lines, readers: Readers) {
       expect disagreement.rivals.any(
         rival => rival.meaning == reading.lines[index] and rival.dialects.has(reading.dialect.name)
       )
-    }
-
-    for rival in disagreement.rivals {
-      spelling = rival.spelling else continue
-      mended = sources[..index].join("") + spelling + sources[index + 1..].join("")
-      for dialect in dialects {
-        expect envfiles.examine(mended, dialect, given).lines[index] == rival.meaning
-      }
     }
   }
 }

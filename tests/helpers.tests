@@ -48,3 +48,27 @@ pub fn dialects_of(readers: Readers) -> List<Dialect> {
     :other(dialect) => dialect
   })
 }
+
+pub table Start | text: Str {
+  a             | "A="
+  b             | "B="
+  exported      | "export A="
+  spaced        | "B = "
+  lone          | "A"
+  nothing       | ""
+}
+
+pub table Wrapper | text: Str {
+  bare            | ""
+  single          | "'"
+  double          | `"`
+}
+
+pub type Value = List<Fragment> where it.size <= 3
+pub type Lines = List<(Start, Wrapper, Value)> where it.size <= 6
+
+pub fn file_of(lines: Lines) -> Text {
+  lines
+    .map(((start, wrapper, value)) => "{start.text}{wrapper.text}{joined(value)}{wrapper.text}\n")
+    .join("")
+}

@@ -42,3 +42,17 @@ test "a report says who can't use the file" {
     otherwise read alike: A
     """
 }
+
+test "a report says which lines a spelling replaces, if there are several" {
+  expect compare("A=\"x\\\ny\"\nC=3\n", [shell, python_dotenv]).report() == """
+    line 1: A="x\\
+      shell: A is «xy»
+        for all, write: A=xy
+        in place of lines 1 to 2
+      python-dotenv: A is «x\\<LF>y»
+        for all, write: A='x\\
+          and below it: y'
+        in place of lines 1 to 2
+    portable: C
+    """
+}

@@ -1,0 +1,90 @@
+// Decides which lines a spelling replaces, and whether it's safe among the file's other lines.
+// Positions here are indexes into a reading's lines, which start at 0.
+
+part of envfiles
+
+// Returns the text with the rival's spelling in place, or none if it has no spelling. The text has
+// to be the one that was compared. A spelling can move the lines below it, so to use several from
+// one comparison, start with the last.
+pub fn Disagreement.mend(self, text: Str, rival: Rival) -> Text? {
+  spelling = try rival.spelling
+  var mended = ""
+  for index, source in text.split_inclusive('\n') {
+    line = index + 1
+    if line == @line { mended.add(spelling) }
+    if line < @line or line - @line >= rival.line_count { mended.add(source) }
+  }
+
+  mended
+}
+
+// Returns where the statement at `start` ends, for the readers that give it this meaning. If they
+// differ, the first end counts, so that a spelling doesn't replace another statement of theirs.
+fn end_of_rival(start: Size, meaning: Meaning, readings: [Reading]) -> Size {
+  var end: Size = start + 1
+  if meaning is :continues(_) { return end }
+  holders = readings.filter_map(reading => if reading.lines[start] == meaning {
+    reading.lines[..]
+  } else {
+    none
+  })
+
+  while holders.all(lines => lines.get(end) is some(:continues(_))) { end += 1 }
+  end
+}
+
+// Returns what to write in place of the lines from `start` up to `end`.
+fn spelling_in_place(
+  start: Size,
+  end: Size,
+  meaning: Meaning,
+  sources: [Str],
+  readings: [Reading],
+  dialects: [Dialect],
+) -> Text? {
+  :sets(setting) = meaning else return none
+
+  // Nothing written here can help a dialect that takes this line as part of an earlier value.
+  if is_inside_value(start, readings) { return none }
+
+  // Another reader's value may go on past `end`, and it would read the rest as statements.
+  var common_end = end
+  while is_inside_value(common_end, readings) { common_end += 1 }
+  if common_end > end and not can_stand_alone(sources[end..common_end], dialects) { return none }
+  if readings.any(reading => may_break_references(reading, start, end, setting)) { return none }
+
+  open_quotes =
+    readings.flat_map(reading => reading.open_quotes.filter(quote => quote.line <= start))
+  spell_avoiding(open_quotes.map(quote => quote.mark), setting.name, setting.value, dialects)
+}
+
+fn is_inside_value(index: Size, readings: [Reading]) -> Bool {
+  readings.any(reading => reading.lines.get(index) is some(:continues(_)))
+}
+
+// Says whether every dialect can read these lines, with nothing that runs on into later ones.
+fn can_stand_alone(sources: [Str], dialects: [Dialect]) -> Bool {
+  // The first line feed keeps a byte order mark from being skipped.
+  text = "\n{sources.join("\n")}\n"
+  dialects.all(dialect => {
+    file = syntax.parse(text, dialect)
+    file.open_quotes.is_empty()
+      and file.lines.last() is some(:blank)
+      and not file.lines.any(line => line is :bad(_))
+  })
+}
+
+// A reader that refuses unset names could refuse a later line if a spelling took a name from it,
+// emptied one so that a default is used, or brought out lines that it hasn't read yet.
+fn may_break_references(reading: Reading, start: Size, end: Size, setting: Setting) -> Bool {
+  if reading.dialect.references.unset is not :refused { return false }
+  keeps_first = match reading.lines[start] {
+    :sets(before) => before == setting or (before.name == setting.name and setting.value != "")
+    :clears(name) => name == setting.name
+    :nothing | :continues(_) | :refused(_) => setting.value != ""
+  }
+
+  not keeps_first
+    or reading.lines[start + 1..end].any(meaning => meaning is :sets(_) | :clears(_))
+    or reading.lines.get(end) is some(:continues(_))
+}

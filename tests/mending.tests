@@ -1,0 +1,164 @@
+import envfiles { Dialect, Disagreement, Meaning, Reading, Rival, Variables, compare, examine }
+import envfiles/dialects { References }
+import envfiles/presets { docker, python_dotenv, shell }
+import ./helpers { Lines, Readers, dialects_of, file_of, test_limit, variables }
+
+// A shell that runs with "set -u".
+const strict_shell = Dialect {
+  ..shell,
+  name: "strict shell",
+  references: References { ..shell.references, unset: :refused },
+}
+
+// Returns the file as each rival of its first disagreement would mend it.
+fn mendings(text: Str, dialects: [Dialect]) -> List<Text?> {
+  disagreement = compare(text, dialects, max_total_size: test_limit).disagreements[0]
+  disagreement.rivals.map(rival => disagreement.mend(text, rival))
+}
+
+test "a spelling replaces every line of its statement" {
+  text = "A=\"x\\\ny\"\nC=3\n"
+  expect mendings(text, [shell, docker, python_dotenv]) == [some("A=xy\nC=3\n"), none, none]
+  expect mendings("A=x\\\n", [shell, docker]) == [some("A=x\n"), none]
+}
+
+test "a line that only another reader takes as part of the value is kept" {
+  expect mendings("A=it's\nB=x\\'\n", [shell, python_dotenv])
+    == [none, some("A=\"it's\"\nB=x\\'\n")]
+}
+
+test "no spelling leaves behind half of another reader's value" {
+  // The shell would find a bad line, an open quote, and a line that runs on.
+  rest = each("y'", "B=don't", "B=x'\\\n'")
+  expect mendings("A=it's\n{rest}\nC=3\n", [python_dotenv, shell])[0] is none
+}
+
+test "no spelling makes a reader refuse a later reference" {
+  expect mendings("A=x\\\nB=2\nC=$\{B\}\n", [shell, python_dotenv])[0] is not none
+  strict = Dialect { ..python_dotenv, references: References { unset: :refused } }
+  expect mendings("A=x\\\nB=2\nC=$\{B\}\n", [shell, strict])[0] is none
+  commenting = Dialect { name: "commenting", trailing_comments: :anywhere }
+  expect mendings("A=#x\nB=$\{A:-$U\}\n", [commenting, shell])[0] is not none
+  expect mendings("A=#x\nB=$\{A:-$U\}\n", [commenting, strict_shell])[0] is none
+  expect mendings("A=it's\nB=$U\\'\n", [python_dotenv, shell])[0] is not none
+  expect mendings("A=it's\nB=$U\\'\n", [python_dotenv, strict_shell])[0] is none
+}
+
+// What kind of statement a line is, which stays the same even if its references change.
+fn outline(meaning: Meaning, shift: Int) -> Text {
+  match meaning {
+    :sets(setting) => "sets {setting.name}"
+    :clears(name) => "clears {name}"
+    :nothing => "nothing"
+    :continues(line) => "continues {line + shift}"
+    :refused(reason) => "{reason}"
+  }
+}
+
+fn names_it(meaning: Meaning, name: Str) -> Bool {
+  (meaning is :sets(setting) and setting.name == name) or meaning == :clears(name)
+}
+
+// Checks what one reader makes of the whole file, after a rival's spelling has been put in it. The
+// first `released` lines below those that it replaced were inside a value for some reader.
+fn check_mended(before: Reading, after: Reading, line: Int, rival: Rival, released: Int) {
+  :sets(setting) = rival.meaning else panic("only a setting has a spelling")
+  size = (rival.spelling else panic("there's no spelling")).count("\n")
+  expect after.lines[..line - 1] == before.lines[..line - 1]
+  expect after.lines[line - 1] == rival.meaning
+  expect after.lines[line..line - 1 + size].all(meaning => meaning == :continues(line))
+
+  // The harm would be a reader that gives up, or doesn't end with the value that was chosen.
+  old_rest = before.lines[line - 1 + rival.line_count..]
+  new_rest = after.lines[line - 1 + size..]
+  expect after.is_usable() or not before.is_usable()
+  expect after.get(setting.name) == setting.value
+    or new_rest.any(meaning => names_it(meaning, setting.name))
+
+  // A spelling ends in a line feed, even if the file didn't.
+  if old_rest.is_empty() {
+    expect new_rest == [:nothing]
+    return
+  }
+
+  expect new_rest.size == old_rest.size
+  for index, was in old_rest {
+    // A line that lacked a name may still lack it, or have it now.
+    if was is :refused(:unset_reference(_)) { continue }
+    if index < released {
+      expect new_rest[index] is not :refused(_)
+    } else {
+      expect outline(new_rest[index], 0) == outline(was, size - rival.line_count)
+    }
+  }
+}
+
+// Puts each spelling in the file, and then one for every disagreement together.
+fn check_spellings(text: Str, dialects: [Dialect]) {
+  given = variables([("A", "given")])
+  comparison = compare(text, dialects, given)
+  var all_mended = copy text
+  for disagreement in reverse comparison.disagreements {
+    for rival in disagreement.rivals {
+      mended = disagreement.mend(text, rival) else continue
+      end = disagreement.line - 1 + rival.line_count
+      var released = 0
+      while comparison.readings.any(each => each.lines.get(end + released) is some(:continues(_))) {
+        released += 1
+      }
+
+      for before in comparison.readings {
+        after = examine(mended, before.dialect, given)
+        check_mended(before, after, disagreement.line, rival, released)
+
+        // A reader that already had this meaning ends up with just what it had.
+        if before.lines[disagreement.line - 1] == rival.meaning
+            and before.lines.get(end) is not some(:continues(_)) {
+          expect after.settings() == before.settings()
+        }
+      }
+    }
+
+    if disagreement.rivals.first_where(rival => rival.spelling is not none) is some(rival) {
+      all_mended = disagreement.mend(all_mended, rival) else panic("it has a spelling")
+    }
+  }
+
+  for before in comparison.readings {
+    expect examine(all_mended, before.dialect, given).is_usable() or not before.is_usable()
+  }
+}
+
+test "every suggestion works where it's put" (lines: Lines, readers: Readers) {
+  check_spellings(file_of(lines), dialects_of(readers))
+}
+
+test "every suggestion works in each short file of lines that open and close values" {
+  set_time_limit(120s)
+  dialects: List<Dialect> = match each(0..4) {
+    0 => [shell, python_dotenv]
+    1 => [python_dotenv, docker]
+    2 => [docker, shell, python_dotenv]
+    else => [strict_shell, Dialect { ..python_dotenv, references: strict_shell.references }]
+  }
+
+  lines = [
+    `A="x\`,
+    `A=x\`,
+    "A=it's",
+    "B='x",
+    `B="\\"`,
+    `y"`,
+    "B=x'",
+    "B=2",
+    "A= #x",
+    `C=${A:-$B}`,
+    "A",
+    "",
+  ]
+  for first in lines {
+    for second in lines {
+      for third in lines { check_spellings("{first}\n{second}\n{third}", dialects) }
+    }
+  }
+}
