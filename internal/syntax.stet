@@ -116,7 +116,7 @@ fn Scanner.name(edit self, is_exported: Bool) -> Text fails Reason {
     // A shell's export takes the quotes off its word and expands it, which may leave a good name.
     if is_exported
         and dialect.references.forms is :shell
-        and name.first_where(c => c is '\\' | '\'' | '"' | '$') is some(c) {
+        and name.first_where(c => c is '\\' | '\'' | '"' | '$' | '*' | '?' | '[') is some(c) {
       fail :unsupported(c)
     }
 

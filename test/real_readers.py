@@ -1,5 +1,6 @@
 #!/usr/bin/env python3
-"""Compares each preset with the program that it describes, on generated files.
+"""Compares each preset with the program that it describes, on generated files, and on those files
+with each suggested spelling in place.
 
 Usage: real_readers.py [COUNT [SEED]]. A reader that isn't installed is left out.
 """
@@ -30,11 +31,15 @@ FRAGMENTS = ["a", "b", "n", "é"] * 3 + [
     "${", "${A:-", "${C:-d}", "${EMPTY:-d}", "${C:-$X}", "${A:-${B}}",
 ]
 
-# Every reader gets all of these. They straddle docker's longest line, and try each kind of space.
+# Every reader gets all of these. They straddle docker's longest line, try each kind of space, and
+# keep the files that have found a fault.
 CHOSEN_FILES = [f"A={'x' * size}{end}" for size in (65_533, 65_534) for end in ("\n", "")] + [
     f"{space}A=1\nB{space}C={space}2{space}\n"
     for space in " \t\x0b\x0c\r\x1c\x1f\x85\xa0\u1680\u180e\u2000\u200a\u200b\u2028\u202f\u3000"
-] + ["export # note\n", "A=1 \\\n\n", "export A \\\n\n", 'export "A=1"\n', "A\nB=1\nA=2\n"]
+] + [
+    "export # note\n", "A=1 \\\n\n", "export A \\\n\n", 'export "A=1"\n', "A\nB=1\nA=2\n",
+    'A="x\\\ny"\nC=3\n', "export *\n",
+]
 
 
 def generate(rng):
@@ -161,7 +166,7 @@ Reader = collections.namedtuple("Reader", "name is_installed check hard_forms st
 # These are in the order of the driver's answers. Docker starts slowly, so it gets every tenth file.
 READERS = [
     Reader("shell", shutil.which("dash"), check_shell,
-           r"""[\0`;&|<>()~]|\$[-\d{[$?!#@*'"]|\\\n|export[ \t][^=\n]*['"\\$]""", 1),
+           r"""[\0`;&|<>()~]|\$[-\d{[$?!#@*'"]|\\\n|export[ \t][^=\n]*['"\\$*?[]""", 1),
     Reader("docker", shutil.which("docker"), check_docker, r"\0", 10),
     Reader("python-dotenv", importlib.util.find_spec("dotenv"), check_python,
            r"""\0|\r(?!\n)|(?m:^)\s*(export\s+)?['"]|\$\{[^}:]*[$\\]""", 1),
@@ -202,15 +207,19 @@ def main():
         subprocess.run(["stet", "build", "tests/driver/main.stet", "--dev", "-o", driver], check=True)
         request = json.dumps({"files": files, "variables": VARIABLES}).encode()
         output = subprocess.run([driver], input=request, stdout=subprocess.PIPE, check=True).stdout
-        answers = [json.loads(line) for line in output.splitlines()]
-        assert len(answers) == len(files)
+        rows = [json.loads(line) for line in output.splitlines()]
+        assert [row["text"] for row in rows[:len(files)]] == files
+        assert len(rows) > len(files) * 1.2, "hardly any spellings were suggested"
+
+        # Every third mended file is enough to keep a run well under a minute.
+        rows = rows[:len(files)] + rows[len(files)::3]
 
         for column, reader in enumerate(READERS):
             if not reader.is_installed:
                 print(f"{reader.name}: not installed")
                 continue
 
-            cases = [(text, row[column]) for text, row in zip(files, answers)]
+            cases = [(row["text"], row["answers"][column]) for row in rows]
             chosen = len(CHOSEN_FILES)
             mismatches += compare(reader, cases[:chosen] + cases[chosen::reader.step], path)
     sys.exit(1 if mismatches else 0)

@@ -38,7 +38,8 @@ test three_ways {
 }
 
 test "a line that a shell may take as one assignment isn't called wrong" {
-  text = each("export \\\nA=1", "A\\\n=1", "A=1 \\\n\n", "export A \\\n\n", `export "A=1"`)
+  text =
+    each("export \\\nA=1", "A\\\n=1", "A=1 \\\n\n", "export A \\\n\n", `export "A=1"`, "export *")
   expect envfiles.examine(text, shell).lines[0] is :refused(:unsupported(_))
 }
 

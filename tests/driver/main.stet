@@ -1,4 +1,5 @@
-// Lets test/real_readers.py call the package. It reads a Request as JSON, and prints the answers.
+// Lets test/real_readers.py call the package. It reads a Request as JSON, and prints a Row for each
+// of its files, and then for each file that a spelling would turn one into.
 
 import envfiles
 import io
@@ -15,6 +16,9 @@ data Answer is Json {
   settings: List<(Text, Text)>,
 }
 
+// What each preset makes of a file.
+data Row is Json { text: Text, answers: List<Answer> }
+
 fn answer(reading: envfiles.Reading) -> Answer {
   Answer {
     is_usable: reading.is_usable(),
@@ -24,14 +28,25 @@ fn answer(reading: envfiles.Reading) -> Answer {
   }
 }
 
+fn mendings(text: Str, dialects: [envfiles.Dialect], variables: envfiles.Variables) -> List<Text> {
+  envfiles.compare(text, dialects, variables).disagreements.flat_map(
+    disagreement => disagreement.rivals.filter_map(rival => disagreement.mend(text, rival))
+  )
+}
+
 fn main() {
   request = json.decode<Request>(io.read_stdin())
   dialects = [presets.shell, presets.docker, presets.python_dotenv]
+
+  // Docker has no quotes, so most of the hard spellings are only found without it.
+  var mended = Set<Text>()
   for text in request.files {
-    Console.print(
-      json.encode(
-        dialects.map(dialect => answer(envfiles.examine(text, dialect, request.variables)))
-      )
-    )
+    mended.extend(mendings(text, dialects, request.variables))
+    mended.extend(mendings(text, [presets.shell, presets.python_dotenv], request.variables))
+  }
+
+  for text in request.files + mended.keys() {
+    answers = dialects.map(dialect => answer(envfiles.examine(text, dialect, request.variables)))
+    Console.print(json.encode(Row { text, answers }))
   }
 }
