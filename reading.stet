@@ -31,10 +31,23 @@ pub type Reading {
 
 // What the last line to set or clear this name did. The outer none means that there's no such line.
 spec fn last_given(lines: [Meaning], name: Text) -> Text?? {
+  claim if result is some(some(_)) {
+    any meaning in lines { sets_name(meaning, name) }
+  }
+
   last = lines.last() else return none
   if last is :sets(setting) and setting.name == name { return some(some(setting.value)) }
   if last is :clears(cleared) and cleared == name { return some(none) }
   last_given(lines[..lines.size - 1], name)
+}
+
+spec fn sets_name(meaning: Meaning, name: Text) -> Bool {
+  meaning is :sets(setting) and setting.name == name
+}
+
+// The index of the first line that sets this name, or the number of lines if none does.
+spec fn first_set(lines: [Meaning], name: Text) -> Int {
+  lines.find_where(meaning => sets_name(meaning, name)) else lines.size
 }
 
 // The values came to more than `max_total_size` bytes at this line.
@@ -165,9 +178,30 @@ pub fn Reading.settings(self) -> List<Setting> {
     every j in 0..i { result[i].name != result[j].name }
   }
 
+  claim every i in 0..result.size {
+    every j in 0..i {
+      first_set(@lines, result[j].name) < first_set(@lines, result[i].name)
+    }
+  }
+
   // The order of `values` won't do, since a name also gets a place there by being cleared.
   var settings = List<Setting>(), seen = Set<Str>()
-  for meaning in @lines {
+  for index, meaning in @lines {
+    invariant every name: Text { seen.has(name) == (first_set(@lines, name) < index) }
+    invariant every setting in settings {
+      seen.has(setting.name) and @get(setting.name) == setting.value
+    }
+
+    invariant every name: Text {
+      if seen.has(name) and @get(name) is not none { settings.any(setting => setting.name == name) }
+    }
+
+    invariant every i in 0..settings.size {
+      every j in 0..i {
+        first_set(@lines, settings[j].name) < first_set(@lines, settings[i].name)
+      }
+    }
+
     :sets(first) = meaning else continue
     if seen.has(first.name) { continue }
     seen.add(first.name)
