@@ -2,20 +2,23 @@
 
 part of envfiles
 
-pub data Comparison {
+pub type Comparison {
   // One for each dialect, in the order that they were given.
-  readings: List<Reading>,
+  pub readonly readings: List<Reading>,
   // The settings that every dialect ends up with, in the first one's order.
-  portable: List<Setting>,
+  pub readonly portable: List<Setting>,
   // The settings that would be portable, if some other line didn't spoil the file for a dialect.
-  blocked: List<Setting>,
-  disagreements: List<Disagreement>,
+  pub readonly blocked: List<Setting>,
+  pub readonly disagreements: List<Disagreement>,
   // The lines that no dialect can read.
-  unreadable_lines: List<Int>,
+  pub readonly unreadable_lines: List<Int>,
 }
+  claim every line in @unreadable_lines {
+    every reading in @readings { 1 <= line <= reading.lines.size }
+  }
 
 // A line that dialects understand differently. `source` is that line, without its line feed.
-pub data Disagreement { line: Int, source: Text, rivals: List<Rival> }
+pub data Disagreement { line: Size, source: Text, rivals: List<Rival> }
 
 // One way to understand a line, with the names of the dialects that take it that way.
 pub data Rival {
@@ -83,8 +86,10 @@ pub fn compare(
 
   var disagreements = List<Disagreement>(), unreadable_lines = List<Int>()
   sources = text.split('\n').list()
+  prove have_lines(readings, sources.size)
   for index, first in readings[0].lines {
     invariant every each in disagreements { each.line <= index }
+    invariant every each in unreadable_lines { 1 <= each <= index }
     invariant every done in 1..=index {
       disagreements.any(each => each.line == done) == is_disputed(done, readings)
     }
@@ -109,6 +114,10 @@ pub fn compare(
     disagreements,
     unreadable_lines,
   }
+}
+
+spec fn have_lines(readings: [Reading], count: Int) -> Bool {
+  every reading in readings { reading.lines.size == count }
 }
 
 spec fn is_disputed(line: Int, readings: [Reading]) -> Bool {
@@ -151,6 +160,8 @@ fn has_same_effect(a: Meaning, b: Meaning) -> Bool {
 }
 
 fn rivals_at(index: Size, sources: [Str], readings: [Reading], dialects: [Dialect]) -> List<Rival> {
+  proved require index < sources.size and have_lines(readings, sources.size)
+
   claim every rival in result { is_spelled_right(rival, dialects) }
 
   var rivals = List<Rival>()
@@ -159,7 +170,7 @@ fn rivals_at(index: Size, sources: [Str], readings: [Reading], dialects: [Dialec
     if edit rivals.first_where(rival => rival.meaning == meaning) is some(rival) {
       rival.dialects.push(reading.dialect.name)
     } else {
-      end = end_of_rival(index, meaning, readings)
+      end = end_of_rival(index, meaning, sources.size, readings)
       spelling = spelling_in_place(index, end, meaning, sources, readings, dialects)
       rivals.push(Rival {
         dialects: [reading.dialect.name],

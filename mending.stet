@@ -12,7 +12,7 @@ pub fn Disagreement.mend(self, text: Str, rival: Rival) -> Text? {
   for index, source in text.split_inclusive('\n') {
     line = index + 1
     if line == @line { mended.add(spelling) }
-    if line < @line or line - @line >= rival.line_count { mended.add(source) }
+    if line < @line or line - rival.line_count >= @line { mended.add(source) }
   }
 
   mended
@@ -20,17 +20,21 @@ pub fn Disagreement.mend(self, text: Str, rival: Rival) -> Text? {
 
 // Returns where the statement at `start` ends, for the readers that give it this meaning. If they
 // differ, the first end counts, so that a spelling doesn't replace another statement of theirs.
-fn end_of_rival(start: Size, meaning: Meaning, readings: [Reading]) -> Size {
-  var end: Size = start + 1
-  if meaning is :continues(_) { return end }
-  holders = readings.filter_map(reading => if reading.lines[start] == meaning {
-    reading.lines[..]
-  } else {
-    none
-  })
+fn end_of_rival(start: Size, meaning: Meaning, line_count: Size, readings: [Reading]) -> Size {
+  proved require start < line_count and have_lines(readings, line_count)
 
-  while holders.all(lines => lines.get(end) is some(:continues(_))) { end += 1 }
-  end
+  claim start < result <= line_count
+
+  if meaning is :continues(_) { return start + 1 }
+  for end in start + 1..line_count {
+    if readings.any(
+      reading => reading.lines[start] == meaning and reading.lines[end] is not :continues(_)
+    ) {
+      return end
+    }
+  }
+
+  line_count
 }
 
 // Returns what to write in place of the lines from `start` up to `end`.
@@ -42,6 +46,8 @@ fn spelling_in_place(
   readings: [Reading],
   dialects: [Dialect],
 ) -> Text? {
+  proved require start < end <= sources.size and have_lines(readings, sources.size)
+
   :sets(setting) = meaning else return none
 
   // Nothing written here can help a dialect that takes this line as part of an earlier value.
@@ -49,7 +55,7 @@ fn spelling_in_place(
 
   // Another reader's value may go on past `end`, and it would read the rest as statements.
   var common_end = end
-  while is_inside_value(common_end, readings) { common_end += 1 }
+  while common_end < sources.size and is_inside_value(common_end, readings) { common_end += 1 }
   if common_end > end and not can_stand_alone(sources[end..common_end], dialects) { return none }
   if readings.any(reading => may_break_references(reading, start, end, setting)) { return none }
 
@@ -77,6 +83,8 @@ fn can_stand_alone(sources: [Str], dialects: [Dialect]) -> Bool {
 // A reader that refuses unset names could refuse a later line if a spelling took a name from it,
 // emptied one so that a default is used, or brought out lines that it hasn't read yet.
 fn may_break_references(reading: Reading, start: Size, end: Size, setting: Setting) -> Bool {
+  proved require start < end <= reading.lines.size
+
   if reading.dialect.references.unset is not :refused { return false }
   keeps_first = match reading.lines[start] {
     :sets(before) => before == setting or (before.name == setting.name and setting.value != "")

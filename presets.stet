@@ -5,8 +5,24 @@ pub module
 
 import ./dialects { Blank, Dialect, Escape, Quote, References, Style }
 
-const unicode_spaces = " \t\x0b\x0c\r\u{85}\u{a0}\u{1680}\u{2000}\u{2001}\u{2002}\u{2003}\u{2004}"
-  + "\u{2005}\u{2006}\u{2007}\u{2008}\u{2009}\u{200a}\u{2028}\u{2029}\u{202f}\u{205f}\u{3000}"
+const unicode_spaces: List<Blank> = [
+  ' ', '\t', '\x0b', '\x0c', '\r', '\u{85}', '\u{a0}', '\u{1680}', '\u{2000}', '\u{2001}',
+  '\u{2002}', '\u{2003}', '\u{2004}', '\u{2005}', '\u{2006}', '\u{2007}', '\u{2008}', '\u{2009}',
+  '\u{200a}', '\u{2028}', '\u{2029}', '\u{202f}', '\u{205f}', '\u{3000}',
+]
+
+// Python takes these for spaces too.
+const separators: List<Blank> = ['\x1c', '\x1d', '\x1e', '\x1f']
+
+const control_escapes: List<Escape> = [
+  Escape { letter: 'a', means: "\x07" },
+  Escape { letter: 'b', means: "\x08" },
+  Escape { letter: 'f', means: "\x0c" },
+  Escape { letter: 'n', means: "\n" },
+  Escape { letter: 'r', means: "\r" },
+  Escape { letter: 't', means: "\t" },
+  Escape { letter: 'v', means: "\x0b" },
+]
 
 const continuation = Escape { letter: '\n', means: "" }
 
@@ -30,7 +46,7 @@ pub const shell: Dialect = Dialect {
       mark: :double,
       is_multiline: true,
       style: Style {
-        escapes: escapes("$`\"\\", "$`\"\\") + [continuation],
+        escapes: literal_escapes("$`\"\\") + [continuation],
         expands: true,
         unsupported: ['`'],
       },
@@ -45,7 +61,7 @@ pub const docker: Dialect = Dialect {
   name: "docker",
   names: :words,
   lone_name: :inherits,
-  leading_blanks: blanks(unicode_spaces),
+  leading_blanks: unicode_spaces,
   carriage_returns: :before_lf,
   skips_byte_order_mark: true,
   max_line_size: 65_535,
@@ -58,7 +74,7 @@ pub const python_dotenv: Dialect = Dialect {
   allows_export: true,
   lone_name: :clears,
   spaces: :trimmed,
-  blanks: blanks(unicode_spaces + "\x1c\x1d\x1e\x1f"),
+  blanks: unicode_spaces + separators,
   trailing_comments: :after_value,
   unquoted: Style { expands: true },
   quotes: [
@@ -66,13 +82,13 @@ pub const python_dotenv: Dialect = Dialect {
       mark: :single,
       is_multiline: true,
       closing: :not_after_backslash,
-      style: Style { escapes: escapes(`\'`, `\'`), expands: true },
+      style: Style { escapes: literal_escapes(`\'`), expands: true },
     },
     Quote {
       mark: :double,
       is_multiline: true,
       closing: :not_after_backslash,
-      style: Style { escapes: escapes(`\'"abfnrtv`, "\\'\"\x07\x08\x0c\n\r\t\x0b"), expands: true },
+      style: Style { escapes: literal_escapes(`\'"`) + control_escapes, expands: true },
     },
   ],
   references: References { defaults: :if_unset },
@@ -80,9 +96,7 @@ pub const python_dotenv: Dialect = Dialect {
   bad_lines: :skipped,
 }
 
-fn blanks(chars: Str) -> List<Blank> { chars.char_list().map(c => Blank(c)) }
-
-// Pairs each letter with the character at the same place in `meanings`.
-fn escapes(letters: Str, meanings: Str) -> List<Escape> {
-  List.filled_by(letters.size, i => Escape { letter: Char(letters[i]), means: meanings[i..i + 1] })
+// After a backslash, each of these letters stands for itself.
+fn literal_escapes(letters: Str) -> List<Escape> {
+  letters.char_list().map(letter => Escape { letter, means: "{letter}" })
 }

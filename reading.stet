@@ -91,6 +91,9 @@ pub fn examine(
       and result.lines.size == syntax.parse(text, dialect).lines.size
   }
 
+  // Every dialect numbers the lines alike.
+  claim if succeeds { result.lines.size == text.split('\n').list().size }
+
   // A line's meaning comes from its own text, the lines before it and the variables.
   claim if succeeds {
     every i, line in syntax.parse(text, dialect).lines {

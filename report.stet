@@ -29,7 +29,7 @@ pub fn Comparison.report(self) -> Text {
   lines.join("\n")
 }
 
-fn rival_lines(rival: Rival, first_line: Int) -> List<Text> {
+fn rival_lines(rival: Rival, first_line: Size) -> List<Text> {
   var lines: List<Text> = ["  {rival.dialects.join(", ")}: {describe(rival.meaning)}"]
   if rival.spelling is some(spelling) {
     // A multi-line spelling is lined up under its first line.

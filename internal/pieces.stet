@@ -73,6 +73,9 @@ fn starts_path(value: [Piece]) -> Bool {
 // Reads what starts with the $ at the front of `chars`, and returns it with the number of
 // characters that it takes. `can_close` says whether there's a } anywhere after it.
 fn dollar(chars: [Char], references: References, can_close: Bool) -> (Piece, Size) fails Reason {
+  require not chars.is_empty()
+  claim if succeeds { 1 <= result.1 <= chars.size }
+
   is_shell = references.forms is :shell
   next = chars.get(1)
   if next == '$' and references.doubles_dollar { return (:literal("$"), 2) }
@@ -97,6 +100,9 @@ fn dollar(chars: [Char], references: References, can_close: Bool) -> (Piece, Siz
 
 // Reads the ${NAME} or ${NAME:- at the front of `chars`, or returns none if it's neither.
 fn braced(chars: [Char], references: References) -> (Piece, Size)? fails Reason {
+  require chars.size >= 2
+  claim if succeeds and result is some(found) { 1 <= found.1 <= chars.size }
+
   end = 2 + try chars[2..].find_where(c => c is '}' | ':' | '$' | '\\')
   if references.forms is :shell and not is_identifier(chars[2..end]) { return none }
   name = Text.from_chars(chars[2..end])

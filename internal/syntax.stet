@@ -26,41 +26,59 @@ type Scanner {
   // For each Mark, how far a search has gone without finding one that closes. This keeps many
   // unclosed quotes from taking quadratic time.
   searched: [Size; 3] = [0; 3],
-}
+} where at <= chars.size
+
+// Where a line starts among the characters, and how many bytes it has in the file.
+data Extent { start: Size, size: Size }
 
 // Returns one Line more than the text has line feeds, whatever the dialect.
 pub fn parse(text: Str, dialect: Dialect) -> File {
-  chars = normalized(text, dialect)
-  line_sizes = text.split('\n').map(line => line.size)
+  claim result.lines.size == text.split('\n').list().size
+
+  (chars, extents) = normalized(text, dialect)
   var scanner = Scanner { chars, dialect }, lines = List<Line>()
-  while scanner.at <= chars.size {
-    start = scanner.at
+  while lines.size < extents.size {
+    invariant lines.size <= extents.size and scanner.chars == chars
+
+    start = extents[lines.size].start
+    scanner.at = start
+    scanner.line = lines.size + 1
     var line = scanner.statement() catch reason { Line.bad(reason) }
     scanner.skip_while(c => c != '\n')
-    source = chars[start..scanner.at]
-    line_count = 1 + source.count(c => c == '\n')
-    sizes = line_sizes[lines.size..lines.size + line_count]
-    if dialect.max_line_size is some(limit) and sizes.any(size => size > limit) {
+    later = extents[lines.size + 1..]
+    continued = later.find_where(extent => extent.start > scanner.at) else later.size
+    taken = extents[lines.size..lines.size + 1 + continued]
+    if dialect.max_line_size is some(limit) and taken.any(extent => extent.size > limit) {
       line = :bad(:too_long)
     }
 
-    if source.first_where(c => is_unsupported(c, dialect)) is some(c) {
+    if chars[start..scanner.at].first_where(c => is_unsupported(c, dialect)) is some(c) {
       line = :bad(:unsupported(c))
     }
 
     lines.push(line)
-    lines.grow_by(line_count - 1, :continues(scanner.line))
-    scanner.line = lines.size + 1
-    scanner.at += 1
+    lines.grow_by(continued, :continues(scanner.line))
   }
 
   File { lines, open_quotes: scanner.open_quotes }
 }
 
-fn normalized(text: Str, dialect: Dialect) -> List<Char> {
-  body = if dialect.skips_byte_order_mark { text.trim_prefix("\u{feff}") } else { text }
-  if dialect.carriage_returns is :kept { return body.char_list() }
-  body.trim_suffix("\r").replace("\r\n", "\n").char_list()
+// Returns the characters that the dialect sees, and an Extent for each line.
+fn normalized(text: Str, dialect: Dialect) -> (List<Char>, List<Extent>) {
+  claim result.1.size == text.split('\n').list().size
+  claim every extent in result.1 { extent.start <= result.0.size }
+
+  var chars = List<Char>(), extents = List<Extent>()
+  for index, source in text.split('\n').list() {
+    if index > 0 { chars.push('\n') }
+    extents.push(Extent { start: chars.size, size: source.size })
+    var body = source
+    if index == 0 and dialect.skips_byte_order_mark { body = body.trim_prefix("\u{feff}") }
+    if dialect.carriage_returns is not :kept { body = body.trim_suffix("\r") }
+    for c in body.chars { chars.push(c) }
+  }
+
+  (chars, extents)
 }
 
 // No environment can hold a NUL. A CR that ends a line would give dialects different line numbers.
@@ -71,6 +89,8 @@ fn is_unsupported(c: Char, dialect: Dialect) -> Bool {
 fn is_blank(c: Char, dialect: Dialect) -> Bool { dialect.blanks.any(blank => blank == c) }
 
 fn Scanner.statement(edit self) -> Line fails Reason {
+  claim @at >= old @at and @chars == old @chars
+
   dialect = @dialect
   @skip_while(c => is_blank(c, dialect) or dialect.leading_blanks.any(blank => blank == c))
   if @is_at_line_end() or @peek() == '#' { return :blank }
@@ -134,6 +154,8 @@ fn Scanner.value(edit self) -> List<Piece> fails Reason {
   value_start = @at
   var value = List<Piece>()
   loop {
+    decreases @chars.size - @at
+
     if @peek() is some(c)
         and dialect.quote_for(c) is some(quote)
         and @quoted(quote) is some(inside) {
@@ -144,9 +166,10 @@ fn Scanner.value(edit self) -> List<Piece> fails Reason {
       return value
     }
 
+    part_start = @at
     part = @unquoted(value_start)
     pieces.decode(part, dialect.unquoted, dialect.references, edit value)
-    if not @is_at_joined_quote() { break }
+    if not (@at > part_start and @is_at_joined_quote()) { break }
 
     // Shells differ over $'…' and $"…".
     if part.last() == '$' and dialect.references.forms is :shell { fail :unsupported('$') }
@@ -167,6 +190,9 @@ fn Scanner.refusal_at(self, at: Int, take reason: Reason) -> Reason {
 
 // Returns what's inside the quote that opens here, or none if its mark is an ordinary character.
 fn Scanner.quoted(edit self, quote: Quote) -> [Char]? fails Reason {
+  claim @chars.size == old @chars.size
+  claim if succeeds and result is not none { @at > old @at } else { @at == old @at }
+
   start = @at + 1
   end = @find_closing(quote, start) else {
     if @dialect.unclosed_quote is :literal { return none }
@@ -178,6 +204,8 @@ fn Scanner.quoted(edit self, quote: Quote) -> [Char]? fails Reason {
 }
 
 fn Scanner.find_closing(edit self, quote: Quote, start: Size) -> Size? {
+  claim if result is some(end) { start <= end < @chars.size }
+
   if start <= @searched[Int(quote.mark)] { return none }
   var at = start, fallback: Size? = none
   while @chars.get(at) is some(c) and (quote.is_multiline or c != '\n') {
@@ -200,6 +228,8 @@ fn Scanner.find_closing(edit self, quote: Quote, start: Size) -> Size? {
 
 // Returns an unquoted part of a value, without any spaces that the dialect drops from its end.
 fn Scanner.unquoted(edit self, value_start: Size) -> [Char] {
+  claim @chars.size == old @chars.size and @at >= old @at
+
   start = @at
   var end = start  // This is just past the last character that isn't a bare space.
   while not @is_at_line_end() {

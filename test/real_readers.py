@@ -31,11 +31,13 @@ FRAGMENTS = ["a", "b", "n", "é"] * 3 + [
     "${", "${A:-", "${C:-d}", "${EMPTY:-d}", "${C:-$X}", "${A:-${B}}",
 ]
 
-# Every reader gets all of these. They straddle docker's longest line, try each kind of space, and
-# keep the files that have found a fault.
+# Every reader gets all of these. They straddle docker's longest line, try each kind of space and
+# escape, and keep the files that have found a fault.
 CHOSEN_FILES = [f"A={'x' * size}{end}" for size in (65_533, 65_534) for end in ("\n", "")] + [
     f"{space}A=1\nB{space}C={space}2{space}\n"
     for space in " \t\x0b\x0c\r\x1c\x1f\x85\xa0\u1680\u180e\u2000\u200a\u200b\u2028\u202f\u3000"
+] + [
+    f"A={mark}\\{letter}.{mark}\n" for mark in ("", "'", '"') for letter in "abfnrtv0$`"
 ] + [
     "export # note\n", "A=1 \\\n\n", "export A \\\n\n", 'export "A=1"\n', "A\nB=1\nA=2\n",
     'A="x\\\ny"\nC=3\n', "export *\n",
