@@ -44,4 +44,6 @@
   that ends lines there.
 - The report shows characters that can't be seen as `<CR>` or `<U+00A0>`, even in a spelling. The
   `spelling` field has the exact text.
+- `max_total_size` counts the bytes of every value that a line sets, even one that a later line
+  replaces. A value that passes it partway fails the call, even if its line would then be refused.
 - `compare` needs at least one dialect.

@@ -13,8 +13,38 @@ pub type Comparison {
   // The lines that no dialect can read.
   pub readonly unreadable_lines: List<Int>,
 }
-  claim every line in @unreadable_lines {
-    every reading in @readings { 1 <= line <= reading.lines.size }
+  claim @readings.size > 0 and have_lines(@readings, @readings[0].lines.size)
+
+  // What's portable has that value for every reader, and none of them gives up on the file.
+  claim every setting in @portable {
+    every reading in @readings {
+      reading.get(setting.name) == setting.value and reading.is_usable()
+    }
+  }
+
+  claim every setting: Setting {
+    if @readings.all(
+      reading => reading.get(setting.name) == setting.value and reading.is_usable()
+    ) {
+      @portable.has(setting)
+    }
+  }
+
+  // What's blocked would be portable, but that some reader gives up on the file.
+  claim every setting: Setting {
+    @blocked.has(setting)
+      == (@readings.all(reading => reading.get(setting.name) == setting.value)
+        and @readings.any(reading => not reading.is_usable()))
+  }
+
+  // A line is pointed out just when two readers differ over it.
+  claim every line: Int {
+    @disagreements.any(each => each.line == line) == is_disputed(line, @readings)
+  }
+
+  // A line is unreadable just when every reader refuses it.
+  claim every line: Int {
+    @unreadable_lines.has(line) == is_refused_by_all(line, @readings)
   }
 
 // A line that dialects understand differently. `source` is that line, without its line feed.
@@ -48,32 +78,6 @@ pub fn compare(
     }
   }
 
-  // What's portable has that value for every reader, and none of them gives up on the file.
-  claim if succeeds {
-    every setting in result.portable {
-      every reading in result.readings {
-        reading.get(setting.name) == setting.value and reading.is_usable()
-      }
-    }
-  }
-
-  claim if succeeds {
-    every setting: Setting {
-      if result.readings.all(
-        reading => reading.get(setting.name) == setting.value and reading.is_usable()
-      ) {
-        result.portable.has(setting)
-      }
-    }
-  }
-
-  // A line is pointed out just when two readers differ over it.
-  claim if succeeds {
-    every line in 1..=result.readings[0].lines.size {
-      result.disagreements.any(each => each.line == line) == is_disputed(line, result.readings)
-    }
-  }
-
   claim if succeeds {
     every disagreement in result.disagreements {
       every rival in disagreement.rivals { is_spelled_right(rival, dialects) }
@@ -88,10 +92,13 @@ pub fn compare(
   sources = text.split('\n').list()
   prove have_lines(readings, sources.size)
   for index, first in readings[0].lines {
-    invariant every each in disagreements { each.line <= index }
-    invariant every each in unreadable_lines { 1 <= each <= index }
-    invariant every done in 1..=index {
-      disagreements.any(each => each.line == done) == is_disputed(done, readings)
+    invariant every done: Int {
+      disagreements.any(each => each.line == done)
+        == (done <= index and is_disputed(done, readings))
+    }
+
+    invariant every done: Int {
+      unreadable_lines.has(done) == (done <= index and is_refused_by_all(done, readings))
     }
 
     line = index + 1
@@ -130,6 +137,21 @@ spec fn is_disputed(line: Int, readings: [Reading]) -> Bool {
   }
 }
 
+spec fn is_refused_by_all(line: Int, readings: [Reading]) -> Bool {
+  every reading in readings { reading.lines.get(line - 1) is some(:refused(_)) }
+}
+
+proof fn same_lines_give_same_values(a: [Meaning], b: [Meaning], name: Text) {
+  require a.size == b.size
+  require every i in 0..a.size { not differs(a[i], b[i]) and not differs(b[i], a[i]) }
+
+  claim last_given(a, name) == last_given(b, name)
+
+  if a.size > 0 {
+    same_lines_give_same_values(a[..a.size - 1], b[..b.size - 1], name)
+  }
+}
+
 spec fn differs(one: Meaning, other: Meaning) -> Bool {
   (one is :sets(_) | :clears(_) and one != other)
     or (one is :refused(_) and other is not :refused(_))
@@ -143,6 +165,54 @@ spec fn is_spelled_right(rival: Rival, dialects: [Dialect]) -> Bool {
 
 // Says whether every dialect can read every line, and reads it alike.
 pub fn Comparison.is_clean(self) -> Bool {
+  claim result == every line: Int {
+    not is_disputed(line, @readings) and not is_refused_by_all(line, @readings)
+  }
+
+  // So no reader refuses any line, and all that any of them ends up with is portable.
+  claim if result {
+    every reading in @readings {
+      every meaning in reading.lines { meaning is not :refused(_) }
+    }
+  }
+
+  claim if result {
+    every reading in @readings {
+      every setting: Setting {
+        if reading.get(setting.name) == setting.value { @portable.has(setting) }
+      }
+    }
+  }
+
+  proof {
+    if @disagreements.size > 0 { prove is_disputed(@disagreements[0].line, @readings) }
+    if @unreadable_lines.size > 0 { prove is_refused_by_all(@unreadable_lines[0], @readings) }
+    if @disagreements.is_empty() and @unreadable_lines.is_empty() {
+      prove every a in @readings {
+        every b in @readings {
+          every i in 0..a.lines.size { not differs(a.lines[i], b.lines[i]) }
+        }
+      } by {
+        prove not is_disputed(i + 1, @readings)
+      }
+
+      prove every a in @readings {
+        every i in 0..a.lines.size { a.lines[i] is not :refused(_) }
+      } by {
+        prove not is_refused_by_all(i + 1, @readings)
+      }
+
+      prove every a in @readings { a.is_usable() }
+      prove every a in @readings {
+        every b in @readings {
+          every name: Text { last_given(a.lines, name) == last_given(b.lines, name) }
+        }
+      } by {
+        same_lines_give_same_values(a.lines, b.lines, name)
+      }
+    }
+  }
+
   @disagreements.is_empty() and @unreadable_lines.is_empty()
 }
 

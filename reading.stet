@@ -71,6 +71,11 @@ pub fn read(
     result == reading.settings() and every meaning in reading.lines { meaning is not :refused(_) }
   }
 
+  // It only fails for a line that really is refused, or for the limit.
+  claim if fails Problem { line, reason } {
+    examine(text, dialect, variables, max_total_size).lines.get(line - 1) == :refused(reason)
+  }
+
   reading = examine(text, dialect, variables, max_total_size)
   if reading.problems().first() is some(problem) { fail problem }
   reading.settings()
@@ -101,6 +106,11 @@ pub fn examine(
     }
   }
 
+  // Every value counts against the limit, even one that a later line replaces.
+  claim if succeeds {
+    result.lines.sum(meaning => value_size(meaning)) <= max_total_size
+  }
+
   file = syntax.parse(text, dialect)
   var lines = List<Meaning>(), values = Map<Text, Text?>(), room: Size = max_total_size
   for index, line in file.lines {
@@ -110,6 +120,7 @@ pub fn examine(
     }
 
     invariant holds_just(values, lines)
+    invariant lines.sum(meaning => value_size(meaning)) + room == max_total_size
 
     scope = Scope { earlier: values, variables }
     meaning = meaning_of(line, dialect, scope, room) else fail TooLarge { line: index + 1 }
@@ -126,6 +137,10 @@ pub fn examine(
   }
 
   Reading { dialect, lines, values, open_quotes: file.open_quotes }
+}
+
+spec fn value_size(meaning: Meaning) -> Int {
+  if meaning is :sets(setting) { setting.value.size } else { 0 }
 }
 
 // The line has this meaning in a scope that holds just the earlier lines and the variables.
@@ -224,6 +239,8 @@ pub fn Reading.problems(self) -> List<Problem> {
   claim every index, meaning in @lines {
     if meaning is :refused(reason) { result.has(Problem { line: index + 1, reason }) }
   }
+
+  claim every problem in result { @lines.get(problem.line - 1) == :refused(problem.reason) }
 
   var problems = List<Problem>()
   for index, meaning in @lines {

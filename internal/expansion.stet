@@ -14,6 +14,7 @@ pub fn Scope.get(self, name: Str) -> Str? {
 // Returns none as soon as the value has more than `room` bytes.
 pub fn expand(pieces: [Piece], references: References, scope: Scope, room: Size) -> Text?
     fails Reason {
+  claim if succeeds and result is some(text) { text.size <= room }
   claim if pieces.is_empty() { succeeds and result == "" }
   claim if pieces is [:literal(text)] { succeeds and (result is none or result == text) }
 

@@ -1,7 +1,7 @@
 import envfiles { Dialect, Problem, TooLarge }
 import envfiles/dialects { Quote, References, Style }
-import envfiles/presets { python_dotenv, shell }
-import ./helpers { shown, test_limit, variables }
+import envfiles/presets { docker, python_dotenv, shell }
+import ./helpers { Lines, file_of, shown, test_limit, variables }
 
 fn expanding(references: References) -> Dialect {
   Dialect {
@@ -78,6 +78,28 @@ test "a limit stops a value that doubles on every line" {
   dialect = expanding(References {})
   expect envfiles.read(text, dialect, max_total_size: 14) fails TooLarge { line: 4 }
   expect envfiles.read(text, dialect, max_total_size: 13) fails TooLarge { line: 3 }
+}
+
+test "a variable that's inherited counts against the limit" {
+  given = variables([("X", "12345")])
+  expect envfiles.read("X\nX", docker, given, max_total_size: 10).size == 1
+  expect envfiles.read("X\nX", docker, given, max_total_size: 9) fails TooLarge { line: 2 }
+}
+
+test "a limit changes nothing until the values pass it" (lines: Lines) {
+  dialect = each(shell, docker, python_dotenv)
+  given = variables([("A", "given")])
+  text = file_of(lines)
+  unlimited = envfiles.examine(text, dialect, given).lines
+  var total = 0
+  for index, meaning in unlimited {
+    :sets(setting) = meaning else continue
+    if setting.value.is_empty() { continue }
+    total += setting.value.size
+    expect envfiles.examine(text, dialect, given, total - 1) fails TooLarge { line: index + 1 }
+  }
+
+  expect envfiles.examine(text, dialect, given, total).lines == unlimited
 }
 
 type Name = a | b | c
