@@ -84,6 +84,20 @@ pub fn compare(
     }
   }
 
+  // A disagreement shows its own line, and each reader's meaning for it.
+  claim if succeeds {
+    every each in result.disagreements {
+      text.split('\n').list().get(each.line - 1) == each.source
+        and lists_every_reader(each.rivals, each.line - 1, result.readings)
+    }
+  }
+
+  claim if succeeds {
+    every each in result.disagreements {
+      every rival in each.rivals { is_well_placed(rival, each.line - 1, result.readings) }
+    }
+  }
+
   readings = dialects.map(dialect => examine(text, dialect, variables, max_total_size))
   agreed = readings[0].settings().filter(setting => is_agreed(setting, readings))
   is_usable = readings.all(reading => reading.is_usable())
@@ -155,6 +169,14 @@ proof fn same_lines_give_same_values(a: [Meaning], b: [Meaning], name: Text) {
 spec fn differs(one: Meaning, other: Meaning) -> Bool {
   (one is :sets(_) | :clears(_) and one != other)
     or (one is :refused(_) and other is not :refused(_))
+}
+
+spec fn lists_every_reader(rivals: [Rival], index: Int, readings: [Reading]) -> Bool {
+  every reading in readings {
+    any rival in rivals {
+      reading.lines.get(index) == rival.meaning and rival.dialects.has(reading.dialect.name)
+    }
+  }
 }
 
 spec fn is_spelled_right(rival: Rival, dialects: [Dialect]) -> Bool {
@@ -233,9 +255,14 @@ fn rivals_at(index: Size, sources: [Str], readings: [Reading], dialects: [Dialec
   proved require index < sources.size and have_lines(readings, sources.size)
 
   claim every rival in result { is_spelled_right(rival, dialects) }
+  claim every rival in result { is_well_placed(rival, index, readings) }
+  claim lists_every_reader(result, index, readings)
 
   var rivals = List<Rival>()
-  for reading in readings {
+  for at, reading in readings {
+    invariant lists_every_reader(rivals, index, readings[..at])
+    invariant every rival in rivals { is_well_placed(rival, index, readings) }
+
     meaning = reading.lines[index]
     if edit rivals.first_where(rival => rival.meaning == meaning) is some(rival) {
       rival.dialects.push(reading.dialect.name)

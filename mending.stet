@@ -18,12 +18,39 @@ pub fn Disagreement.mend(self, text: Str, rival: Rival) -> Text? {
   mended
 }
 
+// A spelling starts where every reader starts a statement, and replaces a whole statement of the
+// rival's readers and no other.
+spec fn is_well_placed(rival: Rival, start: Int, readings: [Reading]) -> Bool {
+  rival.spelling is none
+    or ((every reading in readings { not continues_at(reading, start) })
+      and ends_statement(start, start + rival.line_count, rival.meaning, readings))
+}
+
+spec fn ends_statement(start: Int, end: Int, meaning: Meaning, readings: [Reading]) -> Bool {
+  (every reading in readings {
+    if reading.lines.get(start) == meaning {
+      every i in start + 1..end { continues_at(reading, i) }
+    }
+  })
+    and any reading in readings {
+      reading.lines.get(start) == meaning and not continues_at(reading, end)
+    }
+}
+
+spec fn continues_at(reading: Reading, index: Int) -> Bool {
+  reading.lines.get(index) is some(:continues(_))
+}
+
 // Returns where the statement at `start` ends, for the readers that give it this meaning. If they
 // differ, the first end counts, so that a spelling doesn't replace another statement of theirs.
 fn end_of_rival(start: Size, meaning: Meaning, line_count: Size, readings: [Reading]) -> Size {
   proved require start < line_count and have_lines(readings, line_count)
 
   claim start < result <= line_count
+  claim if meaning is not :continues(_)
+      and readings.any(reading => reading.lines[start] == meaning) {
+    ends_statement(start, result, meaning, readings)
+  }
 
   if meaning is :continues(_) { return start + 1 }
   for end in start + 1..line_count {
@@ -47,6 +74,12 @@ fn spelling_in_place(
   dialects: [Dialect],
 ) -> Text? {
   proved require start < end <= sources.size and have_lines(readings, sources.size)
+
+  claim if result is some(spelling) {
+    meaning is :sets(setting)
+      and (every dialect in dialects { reads_back(spelling, setting.name, setting.value, dialect) })
+      and every reading in readings { not continues_at(reading, start) }
+  }
 
   :sets(setting) = meaning else return none
 
