@@ -28,6 +28,12 @@ test "nothing is portable while a reader refuses the file" {
   expect comparison.disagreements[0].rivals.map(rival => rival.spelling) == [some("B=2\n"), none]
 }
 
+test "portable settings are in the first dialect's order" {
+  given = variables([("B", "given")])
+  expect names(compare("B\nA=1\nB=2\n", [docker, python_dotenv], given).portable) == "B A"
+  expect names(compare("B\nA=1\nB=2\n", [python_dotenv, docker], given).portable) == "A B"
+}
+
 test "an empty value isn't the same as none" {
   comparison = compare("A=\nA\n", [docker, python_dotenv])
   expect comparison.portable == [] and comparison.blocked == []

@@ -78,6 +78,16 @@ test "files that were saved on Windows" {
   expect shown("\u{feff}A=1", plain) fails Problem { reason: :bad_name, .. }
 }
 
+test "a byte order mark is only skipped at the start of the file" {
+  expect shown("A=1\n\u{feff}B=2", docker) == "A=<1> \u{feff}B=<2>"
+}
+
+test "a limit on lines covers each line of a value" {
+  short = Dialect { ..python_dotenv, max_line_size: 5 }
+  expect shown("A='12\n1234'", short) == "A=<12\n1234>"
+  expect shown("A='12\n12345'", short) fails Problem { line: 1, reason: :too_long }
+}
+
 test "docker refuses a line of 64 KB" {
   longest = "A={"x".repeat(65_533)}"
   expect envfiles.examine("{longest}\nB=1", docker).is_usable()

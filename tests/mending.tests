@@ -12,7 +12,7 @@ const strict_shell = Dialect {
 
 // Returns the file as each rival of its first disagreement would mend it.
 fn mendings(text: Str, dialects: [Dialect]) -> List<Text?> {
-  disagreement = compare(text, dialects, max_total_size: test_limit).disagreements[0]
+  disagreement = compare(text, dialects, variables([("X", "x")]), test_limit).disagreements[0]
   disagreement.rivals.map(rival => disagreement.mend(text, rival))
 }
 
@@ -28,18 +28,38 @@ test "a line that only another reader takes as part of the value is kept" {
 }
 
 test "no spelling leaves behind half of another reader's value" {
-  // The shell would find a bad line, an open quote, and a line that runs on.
-  rest = each("y'", "B=don't", "B=x'\\\n'")
+  // The shell would find a bad line, an open quote, or a line that runs on into the next.
+  rest = each("y'", "B=don't", "B=x'\\\n'", `B=x"' #"\`)
   expect mendings("A=it's\n{rest}\nC=3\n", [python_dotenv, shell])[0] is none
+
+  // These readers would accept the second line, but only in a file by itself.
+  lenient = Dialect { ..shell, unclosed_quote: :literal, skips_byte_order_mark: true }
+  expect mendings("A=it's\nB=x'\nC=y'\n", [python_dotenv, lenient])[0] is none
+  expect mendings("A=it's\n\u{feff}B=x\\'\n", [python_dotenv, lenient])[0] is none
+}
+
+test "a spelling may use the mark that its own line left open" {
+  expect mendings("A=it's\n", [python_dotenv, shell])[0] == "A=\"it's\"\n"
 }
 
 test "no spelling makes a reader refuse a later reference" {
   expect mendings("A=x\\\nB=2\nC=$\{B\}\n", [shell, python_dotenv])[0] is not none
   strict = Dialect { ..python_dotenv, references: References { unset: :refused } }
   expect mendings("A=x\\\nB=2\nC=$\{B\}\n", [shell, strict])[0] is none
+
+  // For one reader, the byte order mark is part of the name.
+  marked = "\u{feff}X{each("=1", "")}\nB=$\{\u{feff}X\}\n"
+  expect mendings(marked, [docker, python_dotenv])[0] is not none
+  expect mendings(marked, [docker, strict])[0] is none
+
+  // An empty value would bring in the default, whose name isn't set.
+  skipping = Dialect { ..strict_shell, bad_lines: :skipped }
+  expect mendings("X =\nB=$\{X:-$U\}\n", [python_dotenv, skipping])[0] is none
   commenting = Dialect { name: "commenting", trailing_comments: :anywhere }
   expect mendings("A=#x\nB=$\{A:-$U\}\n", [commenting, shell])[0] is not none
   expect mendings("A=#x\nB=$\{A:-$U\}\n", [commenting, strict_shell])[0] is none
+
+  // The reference was inside quotes.
   expect mendings("A=it's\nB=$U\\'\n", [python_dotenv, shell])[0] is not none
   expect mendings("A=it's\nB=$U\\'\n", [python_dotenv, strict_shell])[0] is none
 }

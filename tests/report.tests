@@ -56,3 +56,24 @@ test "a report says which lines a spelling replaces, if there are several" {
     portable: C
     """
 }
+
+test "a report tells apart the ways that a line can set nothing" {
+  expect compare("A=x\\\nB\nC\t\n", [shell, docker, python_dotenv]).report() == """
+    line 1: A=x\\
+      shell: A is «xB»
+        for all, write: A=xB
+        in place of lines 1 to 2
+      docker, python-dotenv: A is «x\\»
+        no spelling was found for all
+    line 2: B
+      shell: part of the value on line 1
+      docker: sets nothing
+      python-dotenv: B is cleared
+    line 3: C<TAB>
+      shell: the name has no = after it
+      docker: the line doesn't start with a valid name and =
+      python-dotenv: C is cleared
+    nothing is portable until the file is mended for shell, docker
+    otherwise read alike: (none)
+    """
+}
