@@ -208,7 +208,6 @@ pub fn Comparison.is_clean(self) -> Bool {
 
   proof {
     if @disagreements.size > 0 { prove is_disputed(@disagreements[0].line, @readings) }
-    if @unreadable_lines.size > 0 { prove is_refused_by_all(@unreadable_lines[0], @readings) }
     if @disagreements.is_empty() and @unreadable_lines.is_empty() {
       prove every a in @readings {
         every b in @readings {
@@ -224,7 +223,6 @@ pub fn Comparison.is_clean(self) -> Bool {
         prove not is_refused_by_all(i + 1, @readings)
       }
 
-      prove every a in @readings { a.is_usable() }
       prove every a in @readings {
         every b in @readings {
           every name: Text { last_given(a.lines, name) == last_given(b.lines, name) }
@@ -259,10 +257,7 @@ fn rivals_at(index: Size, sources: [Str], readings: [Reading], dialects: [Dialec
   claim lists_every_reader(result, index, readings)
 
   var rivals = List<Rival>()
-  for at, reading in readings {
-    invariant lists_every_reader(rivals, index, readings[..at])
-    invariant every rival in rivals { is_well_placed(rival, index, readings) }
-
+  for reading in readings {
     meaning = reading.lines[index]
     if edit rivals.first_where(rival => rival.meaning == meaning) is some(rival) {
       rival.dialects.push(reading.dialect.name)

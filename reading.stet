@@ -214,12 +214,6 @@ pub fn Reading.settings(self) -> List<Setting> {
       if seen.has(name) and @get(name) is not none { settings.any(setting => setting.name == name) }
     }
 
-    invariant every i in 0..settings.size {
-      every j in 0..i {
-        first_set(@lines, settings[j].name) < first_set(@lines, settings[i].name)
-      }
-    }
-
     :sets(first) = meaning else continue
     if seen.has(first.name) { continue }
     seen.add(first.name)

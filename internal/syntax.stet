@@ -38,8 +38,6 @@ pub fn parse(text: Str, dialect: Dialect) -> File {
   (chars, extents) = normalized(text, dialect)
   var scanner = Scanner { chars, dialect }, lines = List<Line>()
   while lines.size < extents.size {
-    invariant lines.size <= extents.size and scanner.chars == chars
-
     start = extents[lines.size].start
     scanner.at = start
     scanner.line = lines.size + 1
