@@ -10,6 +10,9 @@
 - **Does a line that clears a name give it a place in the order?** No, by rule 5. So `A`, `B=1`,
   `A=2` gives B and then A, though python-dotenv's own dict has A first. A name that's set, cleared
   and set again keeps its first place.
+- **Does a spelling have to mend the whole file?** No, just its statement, or a file with two faults
+  could get no advice. A later line can still set that name again, and a reader that refuses the
+  file over another line still does. But a spelling never makes a reader refuse it.
 
 ## Rules that must always hold
 1. If I'm told that a setting is portable, every one of my readers gives it that same value.
@@ -37,8 +40,6 @@
   value went on past those, the rest stay in the file, so there's no spelling unless every dialect
   can read them by themselves.
 - No spelling is offered that might make a dialect refuse a reference to an unset name.
-- A spelling mends one statement. A later line can still set that name again, and a reader that
-  refuses the file over another line still does.
 - A line that every dialect refuses is listed as unreadable, and isn't a disagreement.
 - Lines are counted by LF, from 1. A NUL is unsupported in every dialect, and so is a lone CR in one
   that ends lines there.

@@ -26,6 +26,7 @@ demo/main.stet is a longer example.
 | Call | What it returns |
 |-|-|
 | `compare(text, dialects, variables)` | Each dialect's reading, the `portable` settings and the `disagreements`. `is_clean()` says whether every line is readable and read alike, and `report()` writes it out, values included. |
+| `disagreement.mend(text, rival)` | The text with that rival's spelling in place, or none if it has none. A spelling replaces `rival.line_count` lines, from the disagreement's on. |
 | `read(text, dialect, variables)` | One dialect's settings, in order. It fails at the first line that it can't read. |
 | `examine(text, dialect, variables)` | One dialect's reading, with its `settings()`, its `problems()` and the meaning of every line. |
 | `spell(name, value, dialects)` | An assignment that they all read as that value, or none. |
@@ -65,17 +66,26 @@ fn main() {
 Nothing is ever run or guessed at. A line whose effect can't be worked out, such as a shell's `$(date)`, `~/bin` or `${A%x}`, is reported as unsupported. While a file has such a line, or one that makes a reader refuse it all, nothing in it is portable, and the settings that otherwise agree are listed as `blocked`.
 
 ## What's proved
-These hold for any text, dialects and variables, of every call that returns. They take the parser's word for what each line says.
-- A setting is portable exactly when every dialect ends up with that value for it, and no line spoils the file for any of them.
-- A line is listed as a disagreement exactly when two dialects differ in what it sets or clears, or in whether they can read it.
-- A line's meaning is worked out from its own statement, the earlier lines and your variables alone. Reading can't reach the environment, or anything else outside.
-- A reading has each name once, with the last value that it was given. Every refused line is among its problems, and `read` never succeeds past one.
+These hold for any text, dialects and variables.
+- Every call finishes, and none panics, unless memory runs out or you give `compare` no dialects.
+- The values that a reading's lines set come to at most `max_total_size` bytes.
+- Every dialect numbers the lines alike. Reading can't reach the environment, or anything else outside.
+
+The rest take the parser's word for what each line says, so they stop short of the real programs.
+- A setting is portable exactly when every dialect ends up with that value for it, and no line spoils the file for any of them. It's blocked exactly when they all have that value, and some line does spoil it.
+- A line is listed as a disagreement exactly when two dialects differ in what it sets or clears, or in whether they can read it. It's shown with its own text, and each dialect is named in a rival that has its meaning.
+- A line is listed as unreadable exactly when every dialect refuses it.
+- A comparison is clean exactly when no line is of either kind. Then no dialect refuses any line, and every setting that any of them has is portable.
+- A line's meaning is worked out from its own statement, the earlier lines and your variables alone.
+- A reading has each name once, in the order that the file first sets it, with the last value that it was given. Its problems are just its refused lines. `read` never succeeds past one, and never blames a line that isn't one.
+- A spelling is only offered where every dialect starts a statement. The lines that it replaces are the whole statement for one of its rival's dialects, and reach no further for any of them.
 
 **Checked on every call:** a spelling is parsed in every dialect before it's offered. It's proved that none skips this check, and that one from `spell`, read by itself, sets just that value, whatever the variables are.
 
 ## What's only tested
-- That the parser follows a dialect's description, and that the presets match the real programs. test/real_readers.py compares them with dash, the docker client and python-dotenv on generated files, leaving out those that the preset calls spoiled.
-- The order of the settings, and the values that references expand to.
-- That the rivals cover every dialect, and that a spelling still works among the file's other lines.
+- That the parser follows a dialect's description, and that the presets match the real programs. test/real_readers.py compares them with dash, the docker client and python-dotenv, where those are installed, on generated files and on those files once mended. It compares values, refusals, the lines that python-dotenv skips, and the order, except for the shell. A file with an unsupported line isn't given to a reader, and is only checked for having one of the known hard forms. A shell may accept a spoiled file that has some other command in it.
+- That a spelling works among the file's other lines, and that `mend` puts it there. In the mended file, each dialect ends up with the chosen value unless a later line sets or clears that name, and none that could use the file refuses it. The statements outside the disputed value stay as they were, though their references see the new value.
+- That `TooLarge` only comes once the values pass the limit.
+- The values that references expand to, and the order of the portable settings.
 - That a spelling is found when a short one exists for the presets. The search tries the usual quotes and escapes, and may miss an odd one.
 - The report's text, and speed. A file of a megabyte takes from a tenth of a second to a few seconds to compare.

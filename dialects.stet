@@ -29,7 +29,7 @@ pub data Dialect {
 
 pub type Names =
   | identifiers  // ASCII letters, digits and underscores, with no digit first.
-  | words        // Anything without a space or an =.
+  | words        // Anything without one of `blanks` or an =.
 
 // What a line does if it has a name and no =.
 pub type LoneName =
