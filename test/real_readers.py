@@ -40,7 +40,7 @@ CHOSEN_FILES = [f"A={'x' * size}{end}" for size in (65_533, 65_534) for end in (
     f"A={mark}\\{letter}.{mark}\n" for mark in ("", "'", '"') for letter in "abfnrtv0$`"
 ] + [
     "export # note\n", "A=1 \\\n\n", "export A \\\n\n", 'export "A=1"\n', "A\nB=1\nA=2\n",
-    'A="x\\\ny"\nC=3\n', "export *\n",
+    'A="x\\\ny"\nC=3\n', "export *\n", "X=$X\n",
 ]
 
 
@@ -67,10 +67,7 @@ def read_with_shell(path):
     if run.returncode != 0 or run.stderr:
         return None
     pairs = (entry.split("=", 1) for entry in run.stdout.decode().split("\0")[:-1])
-    return {
-        name: value for name, value in pairs
-        if name not in ("PATH", "PWD", "_") and VARIABLES.get(name) != value
-    }
+    return {name: value for name, value in pairs if name not in ("PATH", "PWD", "_")}
 
 
 class Engine(http.server.BaseHTTPRequestHandler):
@@ -141,7 +138,9 @@ def check_shell(text, path, answer):
     real = read_with_shell(path)
     if not answer["is_usable"] and not ONLY_ASSIGNMENTS.fullmatch(text):
         return None  # Any other command spoils the file, even if a shell would carry on.
-    ours = dict(answer["settings"]) if answer["is_usable"] else None
+
+    # A shell shows its whole environment, with the variables that it was given.
+    ours = {**VARIABLES, **dict(answer["settings"])} if answer["is_usable"] else None
     return None if real == ours else f"it reads {real}, and not {ours}"
 
 
