@@ -184,3 +184,12 @@ test "every short file that sets, copies and clears names agrees with a plain mo
     expect shown(text, python_dotenv, variables([("a", "given")])) == expected.join(" ")
   }
 }
+
+test "a reference to what an unreadable line set gets no value and no spelling" {
+  first = each("BASE=~/app", "BASE=$(pwd)", "export A=1 BASE=/app", ". ./base.env")
+  comparison = envfiles.compare("{first}\nLOG=$\{BASE\}/log\n", [shell, docker])
+  disagreement = comparison.disagreements.last() else panic("docker has no references")
+  expect disagreement.line == 2 and disagreement.rivals[0].dialects == ["shell"]
+  expect disagreement.rivals[0].meaning is :refused(_)
+  expect disagreement.rivals[0].spelling is none
+}
