@@ -193,3 +193,56 @@ test "a reference to what an unreadable line set gets no value and no spelling" 
   expect disagreement.rivals[0].meaning is :refused(_)
   expect disagreement.rivals[0].spelling is none
 }
+
+// A line, with the names that a shell might really set there if the package can't read it.
+data Sample { text: Text, hidden: List<Text> = [] }
+
+// Writes a file in which each line that can't be read gives its names this value.
+fn with_outcome(samples: [Sample], value: Str) -> Text {
+  samples
+    .flat_map(sample => if sample.hidden.is_empty() {
+      ["{sample.text}\n"]
+    } else {
+      sample.hidden.map(name => "{name}={value}\n")
+    })
+    .join("")
+}
+
+test "a line gets a value just when it doesn't depend on what an unreadable line did" {
+  dialect = each(shell, Dialect { ..shell, bad_lines: :skipped })
+  var choices: List<Sample> = [
+    Sample { text: "a=1" },
+    Sample { text: "b=$a" },
+    Sample { text: "a=$b" },
+    Sample { text: `b=${b:-$a}` },
+    Sample { text: "a=$(pwd)$b", hidden: ["a"] },
+    Sample { text: "export b=~", hidden: ["b"] },
+    Sample { text: "b=x;a=y", hidden: ["a", "b"] },
+    Sample { text: `export "$pair"`, hidden: ["a", "b"] },
+  ]
+
+  // These only spoil the file for a reader that doesn't skip them.
+  if dialect.bad_lines is :fatal {
+    choices.push(Sample { text: "export c=1 a=2", hidden: ["a", "c"] })
+    choices.push(Sample { text: ". ./other", hidden: ["a", "b"] })
+  }
+
+  var files: List<List<Sample>> = [[]]
+  for _ in 0..4 {
+    files = [[]] + files.flat_map(file => choices.map(sample => file + [sample]))
+  }
+
+  given = variables([("b", "given")])
+  for samples in files {
+    last = samples.last() else continue
+    if not last.hidden.is_empty() { continue }
+    outcomes = ["one", "two"].map(value => {
+      lines = envfiles.examine(with_outcome(samples, value), dialect, given).lines
+      lines[lines.size - 2]
+    })
+
+    text = samples.map(sample => sample.text).join("\n")
+    meaning = envfiles.examine(text, dialect, given).lines[samples.size - 1]
+    expect if outcomes[0] == outcomes[1] { meaning == outcomes[0] } else { meaning is :refused(_) }
+  }
+}
