@@ -27,6 +27,9 @@
 ## Other rules
 - A reference prefers an earlier line to the caller's variable of that name. A reader that lets the
   environment override the file, as python-dotenv's `load_dotenv` does by default, isn't modeled.
+- A line that spoils the file may have set some names, so a reference to one of those is refused
+  until a later line sets it. For a bad `NAME=...` they're that name and any other before an = in
+  it. Any other such line, like `. ./base.env`, may have set every name.
 - A shell's own variables, such as PWD, RANDOM and bash's read-only UID, get no special treatment.
 - For the shell, any line that isn't one assignment or `export NAME` spoils the file, even if a real
   shell would carry on. A line that's continued outside its value, or an exported name with a
@@ -46,5 +49,5 @@
 - The report shows characters that can't be seen as `<CR>` or `<U+00A0>`, even in a spelling. The
   `spelling` field has the exact text.
 - `max_total_size` counts the bytes of every value that a line sets, even one that a later line
-  replaces. A value that passes it partway fails the call, even if its line would then be refused.
+  replaces. A line that's refused counts for nothing.
 - `compare` needs at least one dialect.

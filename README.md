@@ -63,7 +63,7 @@ fn main() {
 }
 ```
 
-Nothing is ever run or guessed at. A line whose effect can't be worked out, such as a shell's `$(date)`, `~/bin` or `${A%x}`, is reported as unsupported. While a file has such a line, or one that makes a reader refuse it all, nothing in it is portable, and the settings that otherwise agree are listed as `blocked`.
+Nothing is ever run or guessed at. A line whose effect can't be worked out, such as a shell's `$(date)`, `~/bin` or `${A%x}`, is reported as unsupported, and a reference to a name that it may have set gets no value. While a file has such a line, or one that makes a reader refuse it all, nothing in it is portable, and the settings that otherwise agree are listed as `blocked`.
 
 ## What's proved
 These hold for any text, dialects and variables.

@@ -10,6 +10,7 @@ part reading, spelling, comparison, mending, report
 
 import system
 import ./dialects { Mark }
+import ./internal/doubts { Doubts, Reach, reaches }
 import ./internal/expansion { Scope, expand }
 import ./internal/reasons
 import ./internal/syntax

@@ -109,7 +109,7 @@ fn can_stand_alone(sources: [Str], dialects: [Dialect]) -> Bool {
     file = syntax.parse(text, dialect)
     file.open_quotes.is_empty()
       and file.lines.last() is some(:blank)
-      and not file.lines.any(line => line is :bad(_))
+      and not file.lines.any(line => line is :bad(_, _))
   })
 }
 

@@ -101,8 +101,9 @@ pub fn examine(
 
   // A line's meaning comes from its own text, the lines before it and the variables.
   claim if succeeds {
-    every i, line in syntax.parse(text, dialect).lines {
-      follows_from(result.lines[..i], line, result.lines[i], dialect, variables)
+    spec parsed = syntax.parse(text, dialect).lines
+    every i, line in parsed {
+      follows_from(parsed[..i], result.lines[..i], line, result.lines[i], dialect, variables)
     }
   }
 
@@ -113,24 +114,31 @@ pub fn examine(
 
   file = syntax.parse(text, dialect)
   var lines = List<Meaning>(), values = Map<Text, Text?>(), room: Size = max_total_size
+  var unknown = Doubts()
   for index, line in file.lines {
     invariant lines.size == index
     invariant every i in 0..index {
-      follows_from(lines[..i], file.lines[i], lines[i], dialect, variables)
+      follows_from(file.lines[..i], lines[..i], file.lines[i], lines[i], dialect, variables)
     }
 
     invariant holds_just(values, lines)
+    invariant doubts_just(unknown, file.lines[..index], lines, dialect)
     invariant lines.sum(meaning => value_size(meaning)) + room == max_total_size
 
-    scope = Scope { earlier: values, variables }
+    scope = Scope { earlier: values, variables, doubts: unknown }
     meaning = meaning_of(line, dialect, scope, room) else fail TooLarge { line: index + 1 }
     match meaning {
       :sets(setting) => {
         room = Size.of(room - setting.value.size) else fail TooLarge { line: index + 1 }
         values[setting.name] = some(setting.value)
+        unknown.settle(setting.name)
       }
-      :clears(name) => values[name] = none
-      :nothing | :continues(_) | :refused(_) => {}
+      :clears(name) => {
+        values[name] = none
+        unknown.settle(name)
+      }
+      :refused(reason) => if spoils_file(reason, dialect) { unknown.raise(reach_of(line)) }
+      :nothing | :continues(_) => {}
     }
 
     lines.push(meaning)
@@ -145,6 +153,7 @@ spec fn value_size(meaning: Meaning) -> Int {
 
 // The line has this meaning in a scope that holds just the earlier lines and the variables.
 spec fn follows_from(
+  parsed: [syntax.Line],
   earlier: [Meaning],
   line: syntax.Line,
   meaning: Meaning,
@@ -152,15 +161,48 @@ spec fn follows_from(
   variables: Variables,
 ) -> Bool {
   any values: Map<Text, Text?> {
-    any room: Size {
-      holds_just(values, earlier)
-        and meaning_of(line, dialect, Scope { earlier: values, variables }, room) == meaning
+    any unknown: Doubts {
+      any room: Size {
+        holds_just(values, earlier)
+          and doubts_just(unknown, parsed, earlier, dialect)
+          and meaning_of(line, dialect, Scope { earlier: values, variables, doubts: unknown }, room)
+            == meaning
+      }
     }
   }
 }
 
 spec fn holds_just(values: Map<Text, Text?>, lines: [Meaning]) -> Bool {
   every name: Text { values.get(name) == last_given(lines, name) }
+}
+
+spec fn doubts_just(
+  unknown: Doubts,
+  parsed: [syntax.Line],
+  lines: [Meaning],
+  dialect: Dialect,
+) -> Bool {
+  every name: Text {
+    unknown.has(name) == is_in_doubt(parsed, lines, dialect, name)
+  }
+}
+
+// A line that spoils the file may have set this name, and no line has set or cleared it since.
+spec fn is_in_doubt(parsed: [syntax.Line], lines: [Meaning], dialect: Dialect, name: Text) -> Bool {
+  line = parsed.last() else return false
+  last = lines.last() else return false
+  if sets_name(last, name) or last == :clears(name) { return false }
+  (last is :refused(reason) and spoils_file(reason, dialect) and reaches(reach_of(line), name))
+    or is_in_doubt(parsed[..parsed.size - 1], lines[..lines.size - 1], dialect, name)
+}
+
+// Returns the names that a line may set.
+fn reach_of(line: syntax.Line) -> Reach {
+  match line {
+    :assignment(name, _) | :lone_name(name) => :names([name])
+    :bad(_, reach) => reach
+    :blank | :continues(_) => :names([])
+  }
 }
 
 // Returns none if a value outgrows `room` while it's being expanded.
@@ -180,7 +222,7 @@ fn meaning_of(line: syntax.Line, dialect: Dialect, scope: Scope, room: Size) -> 
     }
     :blank => :nothing
     :continues(first_line) => :continues(first_line)
-    :bad(reason) => :refused(reason)
+    :bad(reason, _) => :refused(reason)
   }
 }
 
@@ -249,7 +291,7 @@ pub fn Reading.problems(self) -> List<Problem> {
 pub fn Reading.is_usable(self) -> Bool {
   claim result == every meaning in @lines {
     if meaning is :refused(reason) {
-      @dialect.bad_lines is :skipped and reason is not :unsupported(_)
+      @dialect.bad_lines is :skipped and reason is not :unsupported(_) | :unknown_reference(_)
     }
   }
 
@@ -257,5 +299,5 @@ pub fn Reading.is_usable(self) -> Bool {
 }
 
 fn spoils_file(reason: Reason, dialect: Dialect) -> Bool {
-  dialect.bad_lines is :fatal or reason is :unsupported(_)
+  dialect.bad_lines is :fatal or reason is :unsupported(_) | :unknown_reference(_)
 }

@@ -1,24 +1,31 @@
 // Replaces the references in a value.
 
 import ../dialects { Defaults, References }
+import ./doubts { Doubts }
 import ./pieces { Piece }
 import ./reasons { Reason }
 
 // All that a reference can see. In `earlier`, a name that has been cleared has none.
-pub data Scope { earlier: read Map<Text, Text?>, variables: read Map<Text, Text> }
+pub data Scope {
+  earlier: read Map<Text, Text?>,
+  variables: read Map<Text, Text>,
+  doubts: read Doubts,
+}
 
-pub fn Scope.get(self, name: Str) -> Str? {
+pub fn Scope.get(self, name: Str) -> Str? fails Reason {
+  if @doubts.has(name) { fail :unknown_reference(name) }
   if @earlier.get(name) is some(value) { value else "" } else { try @variables.get(name) }
 }
 
-// Returns none as soon as the value has more than `room` bytes.
+// Returns none if the value has more than `room` bytes. A value that's refused takes no room, so
+// the rest of its references are still looked up.
 pub fn expand(pieces: [Piece], references: References, scope: Scope, room: Size) -> Text?
     fails Reason {
   claim if succeeds and result is some(text) { text.size <= room }
   claim if pieces.is_empty() { succeeds and result == "" }
   claim if pieces is [:literal(text)] { succeeds and (result is none or result == text) }
 
-  var value = ""
+  var value: Text? = ""
   var unused_defaults = 0  // This counts the open defaults that are being skipped.
   for piece in pieces {
     if unused_defaults > 0 {
@@ -28,21 +35,27 @@ pub fn expand(pieces: [Piece], references: References, scope: Scope, room: Size)
     }
 
     match piece {
-      :literal(text) => value.add(text)
-      :bare(name) => value.add(scope.get(name) else if_unset(name, "${name}", references))
-      :braced(name) => value.add(scope.get(name) else if_unset(name, "$\{{name}\}", references))
+      :literal(text) => add(edit value, text, room)
+      :bare(name) =>
+        add(edit value, scope.get(name) else if_unset(name, "${name}", references), room)
+      :braced(name) =>
+        add(edit value, scope.get(name) else if_unset(name, "$\{{name}\}", references), room)
       :open_default(name) => if scope.get(name) is some(found)
           and beats_default(found, references.defaults) {
-        value.add(found)
+        add(edit value, found, room)
         unused_defaults = 1
       }
       :close_default => {}
     }
-
-    if value.size > room { return none }
   }
 
   value
+}
+
+// Makes the value none if it would have more than `room` bytes.
+fn add(edit value: Text?, part: Str, room: Size) {
+  edit text = value else return
+  if text.size + part.size <= room { text.add(part) } else { value = none }
 }
 
 fn if_unset(name: Str, as_written: Str, references: References) -> Text fails Reason {

@@ -52,7 +52,7 @@ pub fn is_identifier(name: [Char]) -> Bool {
   name.first() is some(first) and not first.is_digit() and name.all(is_identifier_char)
 }
 
-fn is_identifier_char(c: Char) -> Bool { c is 'a'..='z' | 'A'..='Z' | '0'..='9' | '_' }
+pub fn is_identifier_char(c: Char) -> Bool { c is 'a'..='z' | 'A'..='Z' | '0'..='9' | '_' }
 
 fn add_char(edit value: List<Piece>, c: Char) {
   if edit value.last() is some(:literal(text)) {

@@ -11,6 +11,8 @@ pub type Reason =
   | text_after_quote
   | too_long
   | unset_reference(Text)
+  // An earlier line spoils the file, and may have set this name.
+  | unknown_reference(Text)
   // The reader does something here that this package doesn't work out, such as running a command.
   | unsupported(Char)
 
@@ -25,6 +27,7 @@ pub Reason is Shown {
       :text_after_quote => "there's text after the closing quote"
       :too_long => "the line is longer than the reader allows"
       :unset_reference(name) => "it refers to {visible(name)}, which isn't set"
+      :unknown_reference(name) => "it refers to {visible(name)}, which an unreadable line may set"
       :unsupported(c) => "can't tell what the reader does with {visible("{c}")}"
     }
   }

@@ -1,7 +1,8 @@
 // Splits a file into statements by one dialect's rules. It never sees a variable.
 
 import ../dialects { Dialect, Mark, Quote, Style }
-import ./pieces { Piece, is_identifier }
+import ./doubts { Reach }
+import ./pieces { Piece, is_identifier, is_identifier_char }
 import ./reasons { Reason }
 
 pub type Line =
@@ -9,7 +10,7 @@ pub type Line =
   | lone_name(Text)
   | blank
   | continues(Int)  // It's part of the statement that starts on that line.
-  | bad(Reason)
+  | bad(Reason, Reach)
 
 // A quote that was searched to the end of the file, so that a later mark could still close it.
 pub data OpenQuote { mark: Mark, line: Int }
@@ -22,6 +23,8 @@ type Scanner {
   at: Size = 0,
   // The line that the current statement starts on.
   line: Int = 1,
+  // The current statement's name, once an = has been found after it.
+  assigned: Text? = none,
   open_quotes: List<OpenQuote> = [],
   // For each Mark, how far a search has gone without finding one that closes. This keeps many
   // unclosed quotes from taking quadratic time.
@@ -41,24 +44,42 @@ pub fn parse(text: Str, dialect: Dialect) -> File {
     start = extents[lines.size].start
     scanner.at = start
     scanner.line = lines.size + 1
-    var line = scanner.statement() catch reason { Line.bad(reason) }
+    scanner.assigned = none
+    var refusal: Reason? = none
+    var line = scanner.statement() catch reason {
+      refusal = reason
+      Line.blank
+    }
+
     scanner.skip_while(c => c != '\n')
     later = extents[lines.size + 1..]
     continued = later.find_where(extent => extent.start > scanner.at) else later.size
     taken = extents[lines.size..lines.size + 1 + continued]
     if dialect.max_line_size is some(limit) and taken.any(extent => extent.size > limit) {
-      line = :bad(:too_long)
+      refusal = :too_long
     }
 
-    if chars[start..scanner.at].first_where(c => is_unsupported(c, dialect)) is some(c) {
-      line = :bad(:unsupported(c))
-    }
+    source = chars[start..scanner.at]
+    if source.first_where(c => is_unsupported(c, dialect)) is some(c) { refusal = :unsupported(c) }
+    if refusal is some(reason) { line = :bad(reason, reach_of(source, scanner.assigned)) }
 
     lines.push(line)
     lines.grow_by(continued, :continues(scanner.line))
   }
 
   File { lines, open_quotes: scanner.open_quotes }
+}
+
+// A bad assignment may hold others, as "export A=1 B=2" does. Any other bad statement may be a
+// command, such as one that reads another file.
+fn reach_of(source: [Char], assigned: Text?) -> Reach {
+  var names: List<Text> = [assigned else return :any_name], word = ""
+  for c in source {
+    if c == '=' { names.push(word) }
+    if is_identifier_char(c) { word.push_char(c) } else { word.clear() }
+  }
+
+  :names(names)
 }
 
 // Returns the characters that the dialect sees, and an Extent for each line.
@@ -99,6 +120,7 @@ fn Scanner.statement(edit self) -> Line fails Reason {
   name_end = @at
   if @dialect.spaces is not :kept { @skip_blanks() }
   if @peek() == '=' {
+    @assigned = name
     if @at > name_end and @dialect.spaces is :end_value { fail :misplaced_space }
     @at += 1
     return :assignment(name, @value())

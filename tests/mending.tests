@@ -104,7 +104,7 @@ fn check_mended(before: Reading, after: Reading, line: Int, rival: Rival, releas
   expect new_rest.size == old_rest.size
   for index, was in old_rest {
     // A line that lacked a name may still lack it, or have it now.
-    if was is :refused(:unset_reference(_)) { continue }
+    if was is :refused(:unset_reference(_) | :unknown_reference(_)) { continue }
     if index < released {
       expect new_rest[index] is not :refused(_)
     } else {

@@ -80,6 +80,10 @@ test "a limit stops a value that doubles on every line" {
   expect envfiles.read(text, dialect, max_total_size: 13) fails TooLarge { line: 3 }
 }
 
+test "a line that's refused takes no room" {
+  expect envfiles.examine("A=~\nB=long$A\nC=1", shell, max_total_size: 1).get("C") == "1"
+}
+
 test "a variable that's inherited counts against the limit" {
   given = variables([("X", "12345")])
   expect envfiles.read("X\nX", docker, given, max_total_size: 10).size == 1
