@@ -182,3 +182,11 @@ test "every suggestion works in each short file of lines that open and close val
     }
   }
 }
+
+test "a spelling isn't put over another line, once an earlier one has moved it" {
+  text = "A=\"1\\n2\"\nKEEP=me\nB=a b\n"
+  [first, second] = compare(text, [python_dotenv, shell]).disagreements else panic("there are two")
+  mended = first.mend(text, first.rivals[0]) else panic("it has a spelling")
+  expect mended == "A='1\n2'\nKEEP=me\nB=a b\n"
+  expect second.mend(mended, second.rivals[0]) is none
+}
