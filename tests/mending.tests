@@ -190,3 +190,35 @@ test "a spelling isn't put over another line, once an earlier one has moved it" 
   expect mended == "A='1\n2'\nKEEP=me\nB=a b\n"
   expect second.mend(mended, second.rivals[0]) is none
 }
+
+test "a spelling only ever replaces the lines that it was made for" {
+  dialects = [python_dotenv, shell]
+  statements = [`A="1\n2"`, "A=x\\\ny", "A=x\\\nz\\\ny", "B=a b", "KEEP=me", ""]
+  var files: List<Text> = [""]
+  for _ in 0..2 {
+    files = files.flat_map(file => statements.map(statement => "{file}{statement}\n"))
+  }
+
+  // Each spelling is tried on its own file, and on every other.
+  for compared in files {
+    for disagreement in compare(compared, dialects).disagreements {
+      for rival in disagreement.rivals {
+        spelling = rival.spelling else continue
+        start = disagreement.line - 1
+        end = start + rival.line_count
+        statement = compared.split('\n').list()[start..end].map(line => "{line}\n").join("")
+        for text in files {
+          before = text.split_inclusive('\n').list().first_items(start).join("")
+          expected: Text? = if before.count("\n") == start
+              and "{text}\n".strip_prefix(before + statement) is some(after) {
+            before + spelling + after.trim_suffix("\n")
+          } else {
+            none
+          }
+
+          expect disagreement.mend(text, rival) == expected
+        }
+      }
+    }
+  }
+}
