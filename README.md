@@ -26,7 +26,7 @@ demo/main.stet is a longer example.
 | Call | What it returns |
 |-|-|
 | `compare(text, dialects, variables)` | Each dialect's reading, the `portable` settings and the `disagreements`. `is_clean()` says whether every line is readable and read alike, and `report()` writes it out, values included. |
-| `disagreement.mend(text, rival)` | The text with that rival's spelling in place, or none if it has none. A spelling replaces `rival.line_count` lines, from the disagreement's on. |
+| `disagreement.mend(text, rival)` | The text with that rival's spelling in place of its `statement`. It's none if there's no spelling, or if that statement is no longer at its line. A spelling can move the lines below it, so to use several, start with the last. |
 | `read(text, dialect, variables)` | One dialect's settings, in order. It fails at the first line that it can't read. |
 | `examine(text, dialect, variables)` | One dialect's reading, with its `settings()`, its `problems()` and the meaning of every line. |
 | `spell(name, value, dialects)` | An assignment that they all read as that value, or none. |

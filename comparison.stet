@@ -60,6 +60,8 @@ pub data Rival {
   // How many lines the statement takes, from the disagreement's line on. If these dialects differ
   // over that, it's the fewest.
   line_count: Size = 1,
+  // The text of those lines, without the last one's line feed.
+  statement: Text,
 }
 
 // Reads the text in each dialect. `max_total_size` is as for `examine`, and applies to each.
@@ -269,6 +271,7 @@ fn rivals_at(index: Size, sources: [Str], readings: [Reading], dialects: [Dialec
         meaning,
         spelling,
         line_count: end - index,
+        statement: sources[index..end].join("\n"),
       })
     }
   }

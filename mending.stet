@@ -3,19 +3,16 @@
 
 part of envfiles
 
-// Returns the text with the rival's spelling in place, or none if it has no spelling. The text has
-// to be the one that was compared. A spelling can move the lines below it, so to use several from
-// one comparison, start with the last.
+// Returns the text with the rival's spelling in place. Returns none if it has no spelling, or if
+// its statement is no longer at that line. A spelling can move the lines below it, so to use
+// several from one comparison, start with the last.
 pub fn Disagreement.mend(self, text: Str, rival: Rival) -> Text? {
   spelling = try rival.spelling
-  var mended = ""
-  for index, source in text.split_inclusive('\n') {
-    line = index + 1
-    if line == @line { mended.add(spelling) }
-    if line < @line or line - rival.line_count >= @line { mended.add(source) }
-  }
-
-  mended
+  lines = text.split('\n').list()
+  start = try Size.of(@line - 1)
+  end = start + rival.line_count
+  if end > lines.size or lines[start..end].join("\n") != rival.statement { return none }
+  lines[..start].map(line => "{line}\n").join("") + spelling + lines[end..].join("\n")
 }
 
 // A spelling starts where every reader starts a statement, and replaces a whole statement of the

@@ -15,8 +15,18 @@ test "a disagreement has each rival value, and a spelling for it if there's one"
       line: 2,
       source: `B="x"`,
       rivals: [
-        Rival { dialects: ["shell", "python-dotenv"], meaning: sets("B", "x"), spelling: "B=x\n" },
-        Rival { dialects: ["docker"], meaning: sets("B", `"x"`), spelling: none },
+        Rival {
+          dialects: ["shell", "python-dotenv"],
+          meaning: sets("B", "x"),
+          spelling: "B=x\n",
+          statement: `B="x"`,
+        },
+        Rival {
+          dialects: ["docker"],
+          meaning: sets("B", `"x"`),
+          spelling: none,
+          statement: `B="x"`,
+        },
       ],
     },
   ]
@@ -56,8 +66,8 @@ test "a line that nobody can read isn't a disagreement, but it's reported" {
 test "a line inside another reader's value gets no spelling" {
   comparison = compare("A=\"x\nB=2\n\"\n", [shell, docker])
   expect comparison.disagreements[1].rivals == [
-    Rival { dialects: ["shell"], meaning: :continues(1), spelling: none },
-    Rival { dialects: ["docker"], meaning: sets("B", "2"), spelling: none },
+    Rival { dialects: ["shell"], meaning: :continues(1), spelling: none, statement: "B=2" },
+    Rival { dialects: ["docker"], meaning: sets("B", "2"), spelling: none, statement: "B=2" },
   ]
 }
 
