@@ -47,3 +47,14 @@ test "only python-dotenv takes an export of nothing as a comment" {
   expect envfiles.examine("export # note", python_dotenv).lines == [:nothing]
   expect envfiles.examine("export # note", shell).lines == [:refused(:bad_name)]
 }
+
+test "braces that some shells expand after export aren't portable" {
+  value = each(`{a,b}`, `{"a":1,"b":2}`, `host{1..3}`, "\{1.\\\n.3\}", `\${a,b}`, `${X}{a,b}`)
+  expect envfiles.examine("export A={value}", shell).lines[0] == :refused(:unsupported('{'))
+  expect envfiles.examine("A={value}", shell).is_usable()
+}
+
+test "braces that no shell expands are ordinary after export" {
+  value = each(`{a}`, `a,{b.c}`, `{a,b`, `"{a,b}"`, `{"a,b"}`, `\{a,b}`, `{a\,b}`, `${X:-a,b}`)
+  expect envfiles.examine("export A={value}", shell).is_usable()
+}
