@@ -5,6 +5,7 @@ with each suggested spelling in place.
 Usage: real_readers.py [COUNT [SEED]]. A reader that isn't installed is left out.
 """
 import collections
+import functools
 import http.server
 import importlib.util
 import json
@@ -29,6 +30,7 @@ FRAGMENTS = ["a", "b", "n", "é"] * 3 + [
     " ", "\t", "\u00a0", "#", " #", "=", ":", "~", "-", "{", "}", "'", '"', "`", ";", "*",
     "\\", "\\\\", "\\'", '\\"', "\\$", "\\\n", "\n", "\r", "$", "$A", "$X", "${A}", "${B}", "${X}",
     "${", "${A:-", "${C:-d}", "${EMPTY:-d}", "${C:-$X}", "${A:-${B}}",
+    ",", "{a,", "b}", "{a,b}", "{1..3}",
 ]
 
 # Every reader gets all of these. They straddle docker's longest line, try each kind of space and
@@ -57,17 +59,17 @@ def generate(rng):
 
 
 # Each reader returns the settings that it finds in a file, or None if it refuses the file.
-def read_with_shell(path):
+def read_with_shell(command, path):
     script = f'set -ae; . "$1"; exec {shutil.which("env")} -0'
     run = subprocess.run(
-        [shutil.which("dash"), "-c", script, "dash", path],
+        [shutil.which(command[0]), *command[1:], "-c", script, "sh", path],
         env={**VARIABLES, "PATH": os.devnull}, cwd=os.path.dirname(path),
         stdin=subprocess.DEVNULL, capture_output=True, timeout=60,
     )
     if run.returncode != 0 or run.stderr:
         return None
     pairs = (entry.split("=", 1) for entry in run.stdout.decode().split("\0")[:-1])
-    return {name: value for name, value in pairs if name not in ("PATH", "PWD", "_")}
+    return {name: value for name, value in pairs if name not in ("PATH", "PWD", "SHLVL", "_")}
 
 
 class Engine(http.server.BaseHTTPRequestHandler):
@@ -134,8 +136,8 @@ ONLY_ASSIGNMENTS = re.compile(rf"(?:{LINE}\n)*{LINE}", re.ASCII | re.DOTALL)
 
 
 # Each check returns what's wrong with the package's answer about a file, or None.
-def check_shell(text, path, answer):
-    real = read_with_shell(path)
+def check_shell(command, text, path, answer):
+    real = read_with_shell(command, path)
     if not answer["is_usable"] and not ONLY_ASSIGNMENTS.fullmatch(text):
         return None  # Any other command spoils the file, even if a shell would carry on.
 
@@ -162,14 +164,18 @@ def check_python(_text, path, answer):
 
 
 # A preset may only give up on a file that has a match for `hard_forms`.
-Reader = collections.namedtuple("Reader", "name is_installed check hard_forms step")
+Reader = collections.namedtuple("Reader", "name column is_installed check hard_forms step")
+HARD_FOR_SHELL = r"""[\0`;&|<>()~]|\$[-\d{[$?!#@*'"]|\\\n|export[ \t][^=\n]*['"\\$*?[]"""
 
-# These are in the order of the driver's answers. Docker starts slowly, so it gets every tenth file.
+# `column` is the preset's place in the driver's answers. Either shell may be a system's sh. Docker
+# starts slowly, so it gets every tenth file.
 READERS = [
-    Reader("shell", shutil.which("dash"), check_shell,
-           r"""[\0`;&|<>()~]|\$[-\d{[$?!#@*'"]|\\\n|export[ \t][^=\n]*['"\\$*?[]""", 1),
-    Reader("docker", shutil.which("docker"), check_docker, r"\0", 10),
-    Reader("python-dotenv", importlib.util.find_spec("dotenv"), check_python,
+    Reader("dash", 0, shutil.which("dash"), functools.partial(check_shell, ["dash"]),
+           HARD_FOR_SHELL, 1),
+    Reader("bash", 0, shutil.which("bash"), functools.partial(check_shell, ["bash", "--posix"]),
+           HARD_FOR_SHELL, 1),
+    Reader("docker", 1, shutil.which("docker"), check_docker, r"\0", 10),
+    Reader("python-dotenv", 2, importlib.util.find_spec("dotenv"), check_python,
            r"""\0|\r(?!\n)|(?m:^)\s*(export\s+)?['"]|\$\{[^}:]*[$\\]""", 1),
 ]
 
@@ -215,12 +221,12 @@ def main():
         # Every third mended file is enough to keep a run well under a minute.
         rows = rows[:len(files)] + rows[len(files)::3]
 
-        for column, reader in enumerate(READERS):
+        for reader in READERS:
             if not reader.is_installed:
                 print(f"{reader.name}: not installed")
                 continue
 
-            cases = [(row["text"], row["answers"][column]) for row in rows]
+            cases = [(row["text"], row["answers"][reader.column]) for row in rows]
             chosen = len(CHOSEN_FILES)
             mismatches += compare(reader, cases[:chosen] + cases[chosen::reader.step], path)
     sys.exit(1 if mismatches else 0)
