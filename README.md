@@ -83,7 +83,7 @@ The rest take the parser's word for what each line says, so they stop short of t
 **Checked on every call:** a spelling is parsed in every dialect before it's offered. It's proved that none skips this check, and that one from `spell`, read by itself, sets just that value, whatever the variables are.
 
 ## What's only tested
-- That the parser follows a dialect's description, and that the presets match the real programs. test/real_readers.py compares them with dash, the docker client and python-dotenv, where those are installed, on generated files and on those files once mended. It compares values, refusals, the lines that python-dotenv skips, and the order, except for the shell. A file with an unsupported line isn't given to a reader, and is only checked for having one of the known hard forms. A shell may accept a spoiled file that has some other command in it.
+- That the parser follows a dialect's description, and that the presets match the real programs. test/real_readers.py compares them with dash, `bash --posix`, the docker client and python-dotenv, where those are installed, on generated files and on those files once mended. It compares values, refusals, the lines that python-dotenv skips, and the order, except for the shell. A file with an unsupported line isn't given to a reader, and is only checked for having one of the known hard forms. A shell may accept a spoiled file that has some other command in it.
 - That a spelling works among the file's other lines, and that `mend` puts it there. In the mended file, each dialect ends up with the chosen value unless a later line sets or clears that name, and none that could use the file refuses it. The statements outside the disputed value stay as they were, though their references see the new value.
 - That `TooLarge` only comes once the values pass the limit.
 - The values that references expand to, and the order of the portable settings.

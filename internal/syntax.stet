@@ -123,7 +123,7 @@ fn Scanner.statement(edit self) -> Line fails Reason {
     @assigned = name
     if @at > name_end and @dialect.spaces is :end_value { fail :misplaced_space }
     @at += 1
-    return :assignment(name, @value())
+    return :assignment(name, @value(is_exported))
   }
 
   if not @is_at_end_or_comment() { fail @refusal_at(@at, :bad_name) }
@@ -168,11 +168,11 @@ fn Scanner.name(edit self, is_exported: Bool) -> Text fails Reason {
   Text.from_chars(name)
 }
 
-fn Scanner.value(edit self) -> List<Piece> fails Reason {
+fn Scanner.value(edit self, is_exported: Bool) -> List<Piece> fails Reason {
   dialect = @dialect
   if dialect.spaces is :trimmed { @skip_blanks() }
   value_start = @at
-  var value = List<Piece>()
+  var value = List<Piece>(), outside_quotes = List<Char>()
   loop {
     decreases @chars.size - @at
 
@@ -188,6 +188,7 @@ fn Scanner.value(edit self) -> List<Piece> fails Reason {
 
     part_start = @at
     part = @unquoted(value_start)
+    outside_quotes.extend(part)
     pieces.decode(part, dialect.unquoted, dialect.references, edit value)
     if not (@at > part_start and @is_at_joined_quote()) { break }
 
@@ -195,9 +196,34 @@ fn Scanner.value(edit self) -> List<Piece> fails Reason {
     if part.last() == '$' and dialect.references.forms is :shell { fail :unsupported('$') }
   }
 
+  // Shells differ over braces in an argument, which is what follows export.
+  if is_exported and dialect.references.forms is :shell and has_brace_list(outside_quotes) {
+    fail :unsupported('{')
+  }
+
   @skip_blanks()
   if not @is_at_end_or_comment() { fail @refusal_at(@at, :misplaced_space) }
   value
+}
+
+// Says whether a shell's unquoted characters may hold a list such as {a,b} or {1..3}.
+fn has_brace_list(chars: [Char]) -> Bool {
+  var previous: Char? = none, is_open = false, is_list = false, at = 0
+  while chars.get(at) is some(c) {
+    match c {
+      '{' if previous != '$' => is_open = true
+      ',' => is_list = is_open
+      '.' if previous == '.' => is_list = is_open
+      '}' if is_list => return true
+      else => {}
+    }
+
+    // An escaped character is ordinary, and a continued line counts for nothing.
+    if not (c == '\\' and chars.get(at + 1) == '\n') { previous = c }
+    at += if c == '\\' { 2 } else { 1 }
+  }
+
+  false
 }
 
 // A continued line is only followed inside a value. Anywhere else, the statement may yet be good.
