@@ -77,3 +77,16 @@ test "a report tells apart the ways that a line can set nothing" {
     otherwise read alike: (none)
     """
 }
+
+test "a report shows the invisible character that spoils a name" {
+  (c, shown) = each(
+    ('\u{ad}', "<U+00AD>"),
+    ('\u{200b}', "<U+200B>"),
+    ('\u{200c}', "<U+200C>"),
+    ('\u{200d}', "<U+200D>"),
+    ('\u{2060}', "<U+2060>"),
+    ('\u{feff}', "<U+FEFF>"),
+    ('\u{e0041}', "<U+E0041>"),
+  )
+  expect compare("PORT{c}=80", [shell, docker]).report().starts_with("line 1: PORT{shown}=80\n")
+}
