@@ -1,6 +1,8 @@
 // Shows the characters that a person couldn't see, or that could take over a terminal. It doesn't
 // use backslashes, since those are often what the readers disagree about.
 
+import unicode
+
 pub fn visible(text: Str) -> Text {
   var shown = ""
   for c in text.chars {
@@ -20,7 +22,5 @@ pub fn visible(text: Str) -> Text {
 }
 
 fn is_invisible(c: Char) -> Bool {
-  c.is_unsafe_to_print()
-    or c is '\u{a0}' | '\u{1680}' | '\u{2000}'..='\u{200b}' | '\u{202f}' | '\u{205f}' | '\u{3000}'
-      | '\u{feff}'
+  c.is_unsafe_to_print() or unicode.is_default_ignorable(c) or (c.is_space() and c != ' ')
 }
