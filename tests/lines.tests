@@ -115,3 +115,8 @@ test "a line whose effect is unknown always spoils the file" {
 test "every dialect numbers the lines alike" (text: Text, dialect: Dialect) {
   expect envfiles.examine(text, dialect).lines.size == text.count("\n") + 1
 }
+
+test "a # in a name doesn't drop the line, just because values can have comments" {
+  lenient = Dialect { ..plain, names: :words, lone_name: :ignored, trailing_comments: :after_space }
+  expect shown("LANG_C#=on #note", lenient) == "LANG_C#=<on>"
+}
