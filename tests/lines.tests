@@ -1,4 +1,4 @@
-import envfiles { Dialect, Problem }
+import envfiles { Dialect, Problem, Setting }
 import envfiles/dialects
 import envfiles/presets { docker, python_dotenv }
 import ./helpers { shown, variables }
@@ -119,4 +119,12 @@ test "every dialect numbers the lines alike" (text: Text, dialect: Dialect) {
 test "a # in a name doesn't drop the line, just because values can have comments" {
   lenient = Dialect { ..plain, names: :words, lone_name: :ignored, trailing_comments: :after_space }
   expect shown("LANG_C#=on #note", lenient) == "LANG_C#=<on>"
+}
+
+test "any word is a name, whatever else the dialect says" (other: Dialect) {
+  dialect = Dialect { ..other, names: :words, max_line_size: none }
+  for c in ("!\"#$%&'()*+,-./:;<>?@[\\]^_`\{|\}~").chars {
+    name = "a{c}b"
+    expect envfiles.examine("{name}=", dialect).lines == [:sets(Setting { name, value: "" })]
+  }
 }
