@@ -28,8 +28,9 @@ pub data Dialect {
 }
 
 pub type Names =
-  | identifiers  // ASCII letters, digits and underscores, with no digit first.
-  | words        // Anything without one of `blanks` or an =.
+  | identifiers         // ASCII letters, digits and underscores, with no digit first.
+  | words               // Anything without one of `blanks` or an =.
+  | words_without_hash  // The same, but a # ends the name too.
 
 // What a line does if it has a name and no =.
 pub type LoneName =

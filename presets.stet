@@ -70,7 +70,7 @@ pub const docker: Dialect = Dialect {
 // The function dotenv_values of python-dotenv 1.2. It expands references even in single quotes.
 pub const python_dotenv: Dialect = Dialect {
   name: "python-dotenv",
-  names: :words,
+  names: :words_without_hash,
   allows_export: true,
   lone_name: :clears,
   spaces: :trimmed,

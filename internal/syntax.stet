@@ -115,7 +115,11 @@ fn Scanner.statement(edit self) -> Line fails Reason {
   if @is_at_line_end() or @peek() == '#' { return :blank }
 
   is_exported = @skip_export()
-  if is_exported and dialect.lone_name is not :refused and @is_at_comment() { return :blank }
+  if is_exported and @is_at_comment() {
+    if dialect.lone_name is :refused { fail :bad_name }
+    return :blank
+  }
+
   name = @name(is_exported)
   name_end = @at
   if @dialect.spaces is not :kept { @skip_blanks() }
@@ -143,13 +147,13 @@ fn Scanner.skip_export(edit self) -> Bool fails Reason {
 
 fn Scanner.name(edit self, is_exported: Bool) -> Text fails Reason {
   dialect = @dialect
-  ends_at_hash = dialect.names is :words and dialect.trailing_comments is not :never
+  ends_at_hash = dialect.names is :words_without_hash
   start = @at
   @skip_while(c => not (c is '=' | '\n' or is_blank(c, dialect) or (c == '#' and ends_at_hash)))
   name = @chars[start..@at]
   is_valid = match dialect.names {
     :identifiers => is_identifier(name)
-    :words => not name.is_empty()
+    :words | :words_without_hash => not name.is_empty()
   }
 
   if not is_valid {

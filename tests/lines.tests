@@ -121,6 +121,10 @@ test "a # in a name doesn't drop the line, just because values can have comments
   expect shown("LANG_C#=on #note", lenient) == "LANG_C#=<on>"
 }
 
+test "python-dotenv takes a # in a name for the start of a comment" {
+  expect envfiles.examine("A#B=1", python_dotenv).lines == [:clears("A")]
+}
+
 test "any word is a name, whatever else the dialect says" (other: Dialect) {
   dialect = Dialect { ..other, names: :words, max_line_size: none }
   for c in ("!\"#$%&'()*+,-./:;<>?@[\\]^_`\{|\}~").chars {
