@@ -105,6 +105,9 @@ fn check_mended(before: Reading, after: Reading, line: Int, rival: Rival, releas
   for index, was in old_rest {
     // A line that lacked a name may still lack it, or have it now.
     if was is :refused(:unset_reference(_) | :unknown_reference(_)) { continue }
+
+    // Some other line that spoiled the file may still leave a name in doubt.
+    if not before.is_usable() and new_rest[index] is :refused(:unknown_reference(_)) { continue }
     if index < released {
       expect new_rest[index] is not :refused(_)
     } else {
@@ -151,6 +154,14 @@ fn check_spellings(text: Str, dialects: [Dialect]) {
 
 test "every suggestion works where it's put" (lines: Lines, readers: Readers) {
   check_spellings(file_of(lines), dialects_of(readers))
+}
+
+test "a spelling can bring out a reference that another bad line leaves in doubt" {
+  text = ". ./other\nA=it's\nB=$C\\'\n"
+  check_spellings(text, [python_dotenv, shell])
+  disagreement = compare(text, [python_dotenv, shell]).disagreements[0]
+  mended = disagreement.mend(text, disagreement.rivals[0]) else panic("it has a spelling")
+  expect examine(mended, shell).lines[2] == :refused(:unknown_reference("C"))
 }
 
 test "every suggestion works in each short file of lines that open and close values" {
