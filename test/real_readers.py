@@ -42,7 +42,7 @@ CHOSEN_FILES = [f"A={'x' * size}{end}" for size in (65_533, 65_534) for end in (
     f"A={mark}\\{letter}.{mark}\n" for mark in ("", "'", '"') for letter in "abfnrtv0$`"
 ] + [
     "export # note\n", "A=1 \\\n\n", "export A \\\n\n", 'export "A=1"\n', "A\nB=1\nA=2\n",
-    'A="x\\\ny"\nC=3\n', "export *\n", "X=$X\n",
+    'A="x\\\ny"\nC=3\n', "export *\n", "X=$X\n", "export -n\n", "export A{1,2}\n",
 ]
 
 

@@ -43,6 +43,11 @@ test "a line that a shell may take as one assignment isn't called wrong" {
   expect envfiles.examine(text, shell).lines[0] is :refused(:unsupported(_))
 }
 
+test "an export that only some shells accept isn't called wrong" {
+  text = each("export -n", `export A{1,2}`)
+  expect envfiles.examine(text, shell).lines[0] is :refused(:unsupported(_))
+}
+
 test "only python-dotenv takes an export of nothing as a comment" {
   expect envfiles.examine("export # note", python_dotenv).lines == [:nothing]
   expect envfiles.examine("export # note", shell).lines == [:refused(:bad_name)]
