@@ -33,8 +33,8 @@
 - A shell's own variables, such as PWD, RANDOM and bash's read-only UID, get no special treatment.
 - For the shell, any line that isn't one assignment or `export NAME` spoils the file, even if a real
   shell would carry on. A line that's continued outside its value, or an exported name with a
-  quote, a backslash, a wildcard or a reference in it, is unsupported. So is an unquoted `{a,b}` or
-  `{1..3}` after `export`, which bash expands and dash doesn't.
+  quote, a backslash, a wildcard, a brace or a reference in it, is unsupported. So is an option to
+  `export`, and an unquoted `{a,b}` or `{1..3}` after it, which bash expands and dash doesn't.
 - A spelling is a plain value. It never has a reference in it, so one for a line that had a
   reference holds what that expanded to, which may come from the caller's variables.
 - A spelling ends in LF, even in a file whose lines end in CR LF.

@@ -157,11 +157,13 @@ fn Scanner.name(edit self, is_exported: Bool) -> Text fails Reason {
   }
 
   if not is_valid {
-    // A shell's export takes the quotes off its word and expands it, which may leave a good name.
-    if is_exported
-        and dialect.references.forms is :shell
-        and name.first_where(c => c is '\\' | '\'' | '"' | '$' | '*' | '?' | '[') is some(c) {
-      fail :unsupported(c)
+    // A shell's export has options. It also takes the quotes off its word and expands it, which may
+    // leave a good name.
+    if is_exported and dialect.references.forms is :shell {
+      if name.first() == '-' { fail :unsupported('-') }
+      if name.first_where(c => c is '\\' | '\'' | '"' | '$' | '*' | '?' | '[' | '{') is some(c) {
+        fail :unsupported(c)
+      }
     }
 
     fail @refusal_at(@at - 1, :bad_name)
