@@ -1,6 +1,17 @@
 # Notes
 
 ## Open questions about the spec
+- **Should a shell's own variables be unsupported?** They get no special treatment, since the spec
+  limits what a reference sees, and each shell has its own. But `UID=1000` is called portable though
+  bash refuses it, and so is `DATA=${PWD}/data`, as `/data`, unless the caller passes PWD. The
+  alternative is a list of such names in a Dialect.
+- **How far can a line that spoils the file reach?** Only to the references below it, as under
+  "Other rules". A command inside a bad assignment, as in `A=1; unset B`, isn't followed, and nor is
+  a here-document. `blocked` is what the other lines say, even of a name that the bad line sets
+  again. The alternative is to give no values below such a line. Nothing is portable either way.
+- **Should a spelling keep a comment?** It doesn't: it replaces the whole statement, so a trailing
+  comment and `export` are lost. Docker allows neither, but a launcher that doesn't `set -a` needs
+  the `export`.
 - **Which value is the intended one?** A file doesn't say, and guessing could put the wrong password
   in it. So each rival value gets its own spelling, and the caller chooses.
 - **Is a good line portable when a reader refuses the whole file over another line?** No, since that
@@ -30,7 +41,6 @@
 - A line that spoils the file may have set some names, so a reference to one of those is refused
   until a later line sets it. For a bad `NAME=...` they're that name and any other before an = in
   it. Any other such line, like `. ./base.env`, may have set every name.
-- A shell's own variables, such as PWD, RANDOM and bash's read-only UID, get no special treatment.
 - For the shell, any line that isn't one assignment or `export NAME` spoils the file, even if a real
   shell would carry on. A line that's continued outside its value, or an exported name with a
   quote, a backslash, a wildcard, a brace or a reference in it, is unsupported. So is an option to

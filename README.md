@@ -36,7 +36,7 @@ demo/main.stet is a longer example.
 ## Dialects
 | Preset | The reader |
 |-|-|
-| `shell` | A POSIX shell that runs `set -a; . ./file` |
+| `shell` | A POSIX shell that runs `set -a; . ./file`. It knows nothing of a shell's own variables, such as `PWD` or bash's read-only `UID` |
 | `docker` | `docker run --env-file`, and not Compose |
 | `python_dotenv` | `dotenv_values` in python-dotenv 1.2 |
 
@@ -84,8 +84,9 @@ The rest take the parser's word for what each line says, so they stop short of t
 
 ## What's only tested
 - That the parser follows a dialect's description, and that the presets match the real programs. test/real_readers.py compares them with dash, `bash --posix`, the docker client and python-dotenv, where those are installed, on generated files and on those files once mended. It compares values, refusals, the lines that python-dotenv skips, and the order, except for the shell. A file with an unsupported line isn't given to a reader, and is only checked for having one of the known hard forms. A shell may accept a spoiled file that has some other command in it.
-- That a spelling works among the file's other lines, and that `mend` puts it there. In the mended file, each dialect ends up with the chosen value unless a later line sets or clears that name, and none that could use the file refuses it. The statements outside the disputed value stay as they were, though their references see the new value.
+- That a spelling works among the file's other lines, and that `mend` puts it there and never over other lines. In the mended file, each dialect ends up with the chosen value unless a later line sets or clears that name, and none that could use the file refuses it. The statements outside the disputed value stay as they were, though their references see the new value.
 - That `TooLarge` only comes once the values pass the limit.
-- The values that references expand to, and the order of the portable settings.
+- The values that references expand to, and which names an unreadable line may have set.
+- The order of the portable settings and of the disagreements, and that a dialect is in only one rival.
 - That a spelling is found when a short one exists for the presets. The search tries the usual quotes and escapes, and may miss an odd one.
-- The report's text, and speed. A file of a megabyte takes from a tenth of a second to a few seconds to compare.
+- The report's text, and speed. A file of a megabyte takes under a second to compare if few lines are disputed, and up to about 15 seconds if every line needs a hard spelling.

@@ -47,6 +47,7 @@ pub type Spaces =
 pub type Blank = Char where it != '\n' and not ('!' <= it <= '~')
 
 // Where a # starts a comment in an unquoted value. A line that starts with one is always a comment.
+// Unless this is `never`, so is a # after a lone name, or after the quote that ends a value.
 pub type TrailingComments =
   | never
   | after_space
@@ -118,6 +119,8 @@ pub data References {
   doubles_dollar: Bool = false,
 }
 
+// Except in a shell, the name in braces needn't be an identifier, so ${A-x} refers to "A-x". One
+// with a colon that doesn't start a default, such as ${A:?x}, is ordinary text.
 pub type Forms =
   | braced  // ${NAME}. Any other $ is an ordinary character.
   | braced_or_bare  // $NAME too.
