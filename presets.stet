@@ -54,6 +54,11 @@ pub const shell: Dialect = Dialect {
   ],
   after_quote: :joined,
   references: References { forms: :shell, defaults: :if_unset_or_empty },
+  reserved_names: [
+    "UID", "EUID", "PPID", "GROUPS", "RANDOM", "SRANDOM", "SECONDS", "EPOCHSECONDS",
+    "EPOCHREALTIME", "LINENO", "OPTIND", "IFS", "SHLVL", "SHELLOPTS", "BASHOPTS", "BASHPID",
+  ],
+  supplied_names: ["PWD", "PATH", "HOSTNAME", "SHELL", "TERM", "OSTYPE", "HOSTTYPE", "MACHTYPE"],
 }
 
 // The --env-file option of docker run. Compose has other rules.

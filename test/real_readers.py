@@ -21,6 +21,10 @@ import threading
 import unittest.mock
 
 VARIABLES = {"X": "from x", "EMPTY": ""}
+RESERVED_NAMES = """UID EUID PPID GROUPS RANDOM SRANDOM SECONDS EPOCHSECONDS EPOCHREALTIME LINENO
+    OPTIND IFS SHLVL SHELLOPTS BASHOPTS BASHPID""".split()
+SUPPLIED_NAMES = "PWD PATH HOSTNAME SHELL TERM OSTYPE HOSTTYPE MACHTYPE".split()
+OWN_NAMES = RESERVED_NAMES + SUPPLIED_NAMES
 STARTS = ["A=", "B=", "C="] * 12 + [
     "export A=", "export\tB=", " C=", "A =", "A = ", "a.b=", "'A'=", "\ufeffA=",
     "A", "X", "export B", "# ", "",
@@ -34,12 +38,15 @@ FRAGMENTS = ["a", "b", "n", "é"] * 3 + [
 ]
 
 # Every reader gets all of these. They straddle docker's longest line, try each kind of space and
-# escape, and keep the files that have found a fault.
+# escape and each of a shell's own names, and keep the files that have found a fault.
 CHOSEN_FILES = [f"A={'x' * size}{end}" for size in (65_533, 65_534) for end in ("\n", "")] + [
     f"{space}A=1\nB{space}C={space}2{space}\n"
     for space in " \t\x0b\x0c\r\x1c\x1f\x85\xa0\u1680\u180e\u2000\u200a\u200b\u2028\u202f\u3000"
 ] + [
     f"A={mark}\\{letter}.{mark}\n" for mark in ("", "'", '"') for letter in "abfnrtv0$`"
+] + [
+    text for name in OWN_NAMES
+    for text in (f"A=${name}\n", f"A=${{{name}:-d}}\n", f"{name}=7\nA=${{{name}}}\n")
 ] + [
     "export # note\n", "A=1 \\\n\n", "export A \\\n\n", 'export "A=1"\n', "A\nB=1\nA=2\n",
     'A="x\\\ny"\nC=3\n', "export *\n", "X=$X\n", "export -n\n", "export A{1,2}\n",
@@ -59,7 +66,7 @@ def generate(rng):
 
 
 # Each reader returns the settings that it finds in a file, or None if it refuses the file.
-def read_with_shell(command, path):
+def read_with_shell(command, path, assigned):
     script = f'set -ae; . "$1"; exec {shutil.which("env")} -0'
     run = subprocess.run(
         [shutil.which(command[0]), *command[1:], "-c", script, "sh", path],
@@ -69,7 +76,8 @@ def read_with_shell(command, path):
     if run.returncode != 0 or run.stderr:
         return None
     pairs = (entry.split("=", 1) for entry in run.stdout.decode().split("\0")[:-1])
-    return {name: value for name, value in pairs if name not in ("PATH", "PWD", "SHLVL", "_")}
+    always_there = {"PATH", "PWD", "SHLVL", "_"} - assigned
+    return {name: value for name, value in pairs if name not in always_there}
 
 
 class Engine(http.server.BaseHTTPRequestHandler):
@@ -137,7 +145,7 @@ ONLY_ASSIGNMENTS = re.compile(rf"(?:{LINE}\n)*{LINE}", re.ASCII | re.DOTALL)
 
 # Each check returns what's wrong with the package's answer about a file, or None.
 def check_shell(command, text, path, answer):
-    real = read_with_shell(command, path)
+    real = read_with_shell(command, path, {name for name, _ in answer["settings"]})
     if not answer["is_usable"] and not ONLY_ASSIGNMENTS.fullmatch(text):
         return None  # Any other command spoils the file, even if a shell would carry on.
 

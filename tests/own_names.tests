@@ -1,6 +1,6 @@
-import envfiles { Meaning, Problem, Setting, compare, spell }
+import envfiles { Dialect, Meaning, Problem, Setting, compare, examine, spell }
 import envfiles/presets { docker, python_dotenv, shell }
-import ./helpers { shown, variables }
+import ./helpers { Lines, Readers, dialects_of, file_of, shown, variables }
 
 fn sets(name: Str, value: Str) -> Meaning { :sets(Setting { name, value }) }
 
@@ -51,4 +51,42 @@ test "a reference to a reserved name is refused even if it's passed, unless it i
   given = variables([("RANDOM", "4")])
   expect shown("SEED=$RANDOM\n", shell, given) fails Problem { line: 1, .. }
   expect shown("A=1\nB=$\{A:-$RANDOM\}\nC='$RANDOM'\n", shell, given) == "A=<1> B=<1> C=<$RANDOM>"
+}
+
+test "a line gets a value just when it doesn't depend on what the reader holds itself" {
+  // This reader has no lists, so variables can stand for what it holds.
+  base = each(Dialect { ..shell, reserved_names: [], supplied_names: [] }, python_dotenv)
+  dialect = Dialect { ..base, reserved_names: ["R"], supplied_names: ["R", "S"] }
+  given = each(variables([]), variables([("R", "r")]), variables([("S", "")]))
+  values = ["", "1", `${A}`, `${R}`, `${S}`, `${R:-d}`, `${S:-d}`, `${A:-$R}`, `${A:-$S}`, `${s}`]
+  lines = values.flat_map(value => ["A", "S"].map(name => "{name}={value}"))
+  for first in lines {
+    for second in lines {
+      text = "{first}\n{second}"
+      outcomes = ["one", "two"].map(
+        own => examine(text, base, variables([("R", own), ("S", given.get("S") else own)])).lines
+      )
+      reading = examine(text, dialect, given)
+      expect reading.is_usable() == (outcomes[0] == outcomes[1])
+      for index, meaning in reading.lines {
+        is_known = outcomes[0][index] == outcomes[1][index]
+        expect if is_known { meaning == outcomes[0][index] } else { meaning is :refused(_) }
+      }
+    }
+  }
+}
+
+test "no value rests on a guess about a listed name, in any dialect" (
+  lines: Lines,
+  readers: Readers,
+) {
+  text = file_of(lines)
+  for base in dialects_of(readers) {
+    reading = examine(text, Dialect { ..base, reserved_names: ["B"], supplied_names: ["A", "C"] })
+    unlisted = Dialect { ..base, reserved_names: [], supplied_names: [] }
+    real = examine(text, unlisted, variables([("A", "own"), ("B", "own"), ("C", "own")]))
+    for index, meaning in reading.lines {
+      if meaning is :sets(setting) { expect setting.name != "B" and meaning == real.lines[index] }
+    }
+  }
 }
