@@ -25,8 +25,9 @@ pub data Dialect {
   // The most bytes that the reader allows in a line, not counting its line feed.
   max_line_size: Size? = none,
   bad_lines: BadLines = :fatal,
-  // Names that the reader keeps for itself. A line that assigns one or refers to one is unsupported,
-  // whatever the variables are. Both lists are matched exactly, and a name in both is reserved.
+  // Names that the reader keeps for itself. A line that assigns one or refers to one is
+  // unsupported, whatever the variables are. Both lists are matched exactly, and a name in both is
+  // reserved.
   reserved_names: List<Text> = [],
   // Names that the reader has its own values for. They can be assigned, but a reference to one is
   // unsupported unless an earlier line or the caller's variables give it a value.

@@ -209,9 +209,7 @@ fn reach_of(line: syntax.Line) -> Reach {
 fn meaning_of(line: syntax.Line, dialect: Dialect, scope: Scope, room: Size) -> Meaning? {
   match line {
     :assignment(name, pieces) => {
-      value = expand(pieces, dialect.references, scope, room) catch reason {
-        return :refused(reason)
-      }
+      value = expand(pieces, dialect, scope, room) catch reason { return :refused(reason) }
 
       :sets(Setting { name, value: try value })
     }
@@ -291,7 +289,11 @@ pub fn Reading.problems(self) -> List<Problem> {
 pub fn Reading.is_usable(self) -> Bool {
   claim result == every meaning in @lines {
     if meaning is :refused(reason) {
-      @dialect.bad_lines is :skipped and reason is not :unsupported(_) | :unknown_reference(_)
+      @dialect.bad_lines is :skipped
+        and reason is not :unsupported(_)
+          | :reserved_name(_)
+          | :supplied_name(_)
+          | :unknown_reference(_)
     }
   }
 
@@ -299,5 +301,5 @@ pub fn Reading.is_usable(self) -> Bool {
 }
 
 fn spoils_file(reason: Reason, dialect: Dialect) -> Bool {
-  dialect.bad_lines is :fatal or reason is :unsupported(_) | :unknown_reference(_)
+  dialect.bad_lines is :fatal or reason.is_unsupported() or reason is :unknown_reference(_)
 }

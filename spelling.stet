@@ -23,7 +23,7 @@ fn spell_avoiding(open_marks: [Mark], name: Str, value: Str, dialects: [Dialect]
 
   for escaping in Escaping.all {
     for mark in ["", "'", `"`, "`"] {
-      line = "{name}={mark}{escaped(value, mark, escaping, dialects)}{mark}\n"
+      line = "{name}={mark}{escaped(name, value, mark, escaping, dialects)}{mark}\n"
       if is_acceptable(line, open_marks, name, value, dialects) { return line }
     }
   }
@@ -63,11 +63,11 @@ fn reads_back(text: Str, name: Str, value: Str, dialect: Dialect) -> Bool {
     and lines[lines.size - 1] is :blank
 }
 
-fn escaped(value: Str, mark: Str, escaping: Escaping, dialects: [Dialect]) -> Text {
+fn escaped(name: Str, value: Str, mark: Str, escaping: Escaping, dialects: [Dialect]) -> Text {
   if escaping is :never { return value }
   var forms = Map<Char, Text>(), text = ""
   for c in value.chars {
-    text.add(forms.get_or_insert_by(c, () => form_of(c, mark, escaping, dialects)))
+    text.add(forms.get_or_insert_by(c, () => form_of(name, c, mark, escaping, dialects)))
   }
 
   text
@@ -75,7 +75,7 @@ fn escaped(value: Str, mark: Str, escaping: Escaping, dialects: [Dialect]) -> Te
 
 // Returns a way to write one character inside `mark`. If none suits every dialect, it returns the
 // character, which may yet do where it stands, as a $ does at the end of a value.
-fn form_of(c: Char, mark: Str, escaping: Escaping, dialects: [Dialect]) -> Text {
+fn form_of(name: Str, c: Char, mark: Str, escaping: Escaping, dialects: [Dialect]) -> Text {
   plain = "{c}"
   if c is 'a'..='z' | 'A'..='Z' | '0'..='9' { return plain }
   var forms: List<Text> = if escaping is :where_needed { [plain] } else { [] }
@@ -89,6 +89,10 @@ fn form_of(c: Char, mark: Str, escaping: Escaping, dialects: [Dialect]) -> Text 
   }
 
   if c == '$' { forms.push("$$") }
-  forms.first_where(form => is_acceptable("A={mark}x{form}x{mark}\n", [], "A", "x{c}x", dialects))
-    else plain
+
+  // A short name keeps the trial within any limit on lines.
+  trial: Str = if dialects.any(dialect => dialect.reserved_names.has("A")) { name } else { "A" }
+  forms.first_where(
+    form => is_acceptable("{trial}={mark}x{form}x{mark}\n", [], trial, "x{c}x", dialects)
+  ) else plain
 }

@@ -1,6 +1,6 @@
 // Replaces the references in a value.
 
-import ../dialects { Defaults, References }
+import ../dialects { Defaults, Dialect, References }
 import ./doubts { Doubts }
 import ./pieces { Piece }
 import ./reasons { Reason }
@@ -17,15 +17,25 @@ pub fn Scope.get(self, name: Str) -> Str? fails Reason {
   if @earlier.get(name) is some(value) { value else "" } else { try @variables.get(name) }
 }
 
+// Returns why a reference can't be followed, if only the reader knows this name's value.
+fn Scope.own_name_refusal(self, name: Str, dialect: Dialect) -> Reason? {
+  if dialect.reserved_names.has(name) { return :reserved_name(name) }
+
+  // Passing a name that's in doubt wouldn't settle it, so `get` has the better reason.
+  if not dialect.supplied_names.has(name) or @doubts.has(name) { return none }
+  has_value = @earlier.get(name) is some(some(_)) or @variables.has(name)
+  if has_value { none } else { :supplied_name(name) }
+}
+
 // Returns none if the value has more than `room` bytes. A value that's refused takes no room, so
 // the rest of its references are still looked up.
-pub fn expand(pieces: [Piece], references: References, scope: Scope, room: Size) -> Text?
-    fails Reason {
+pub fn expand(pieces: [Piece], dialect: Dialect, scope: Scope, room: Size) -> Text? fails Reason {
   claim if succeeds and result is some(text) { text.size <= room }
   claim if pieces.is_empty() { succeeds and result == "" }
   claim if pieces is [:literal(text)] { succeeds and (result is none or result == text) }
 
-  var value: Text? = ""
+  references = dialect.references
+  var value: Text? = "", refusal: Reason? = none
   var unused_defaults = 0  // This counts the open defaults that are being skipped.
   for piece in pieces {
     if unused_defaults > 0 {
@@ -34,21 +44,33 @@ pub fn expand(pieces: [Piece], references: References, scope: Scope, room: Size)
       continue
     }
 
-    match piece {
-      :literal(text) => add(edit value, text, room)
-      :bare(name) =>
-        add(edit value, scope.get(name) else if_unset(name, "${name}", references), room)
-      :braced(name) =>
-        add(edit value, scope.get(name) else if_unset(name, "$\{{name}\}", references), room)
-      :open_default(name) => if scope.get(name) is some(found)
-          and beats_default(found, references.defaults) {
-        add(edit value, found, room)
-        unused_defaults = 1
+    if piece.reference() is some(name) and scope.own_name_refusal(name, dialect) is some(reason) {
+      fail reason
+    }
+
+    {
+      match piece {
+        :literal(text) => add(edit value, text, room)
+        :bare(name) =>
+          add(edit value, scope.get(name) else if_unset(name, "${name}", references), room)
+        :braced(name) =>
+          add(edit value, scope.get(name) else if_unset(name, "$\{{name}\}", references), room)
+        :open_default(name) => if scope.get(name) is some(found)
+            and beats_default(found, references.defaults) {
+          add(edit value, found, room)
+          unused_defaults = 1
+        }
+        :close_default => {}
       }
-      :close_default => {}
+    } catch reason {
+      // A reader may just skip this line, so look on for one of its own names, which spoils the
+      // file.
+      if refusal is none { refusal = reason }
+      if piece is :open_default(_) { unused_defaults = 1 }
     }
   }
 
+  if refusal is some(reason) { fail reason }
   value
 }
 

@@ -10,6 +10,14 @@ pub type Piece =
   | open_default(Text)  // ${NAME:-
   | close_default       // }
 
+// Returns the name that this piece refers to.
+pub fn Piece.reference(self) -> Str? {
+  match self {
+    :bare(name) | :braced(name) | :open_default(name) => name
+    :literal(_) | :close_default => none
+  }
+}
+
 // Adds the pieces of one quoted or unquoted part of a value. Adjacent literals are merged.
 pub fn decode(chars: [Char], style: Style, references: References, edit value: List<Piece>)
     fails Reason {

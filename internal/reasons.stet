@@ -15,6 +15,15 @@ pub type Reason =
   | unknown_reference(Text)
   // The reader does something here that this package doesn't work out, such as running a command.
   | unsupported(Char)
+  // The line assigns or refers to one of the dialect's `reserved_names`.
+  | reserved_name(Text)
+  // The line refers to one of the dialect's `supplied_names`, which hasn't been given a value.
+  | supplied_name(Text)
+
+// Says whether the line may well be good, but has something in it that this package can't follow.
+pub fn Reason.is_unsupported(self) -> Bool {
+  self is :unsupported(_) | :reserved_name(_) | :supplied_name(_)
+}
 
 pub Reason is Shown {
   fn text(self) -> Text {
@@ -29,6 +38,8 @@ pub Reason is Shown {
       :unset_reference(name) => "it refers to {visible(name)}, which isn't set"
       :unknown_reference(name) => "it refers to {visible(name)}, which an unreadable line may set"
       :unsupported(c) => "can't tell what the reader does with {visible("{c}")}"
+      :reserved_name(name) => "{visible(name)} is the reader's own name, so using it is unsupported"
+      :supplied_name(name) => "{visible(name)} is the reader's own name, so pass it as a variable"
     }
   }
 }

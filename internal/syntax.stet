@@ -61,6 +61,14 @@ pub fn parse(text: Str, dialect: Dialect) -> File {
 
     source = chars[start..scanner.at]
     if source.first_where(c => is_unsupported(c, dialect)) is some(c) { refusal = :unsupported(c) }
+
+    // No other value would mend UID=$(id -u), so the name is the better reason.
+    if scanner.assigned is some(name)
+        and dialect.reserved_names.has(name)
+        and refusal is none | some(:unsupported(_)) {
+      refusal = :reserved_name(name)
+    }
+
     if refusal is some(reason) { line = :bad(reason, reach_of(source, scanner.assigned)) }
 
     lines.push(line)

@@ -174,7 +174,8 @@ def check_python(_text, path, answer):
 # A preset may only give up on a file that has a match for `hard_forms`.
 Reader = collections.namedtuple("Reader", "name column is_installed check hard_forms step")
 HARD_FOR_SHELL = (r"""[\0`;&|<>()~]|\$[-\d{[$?!#@*'"]|\\\n|export[ \t][^=\n]*['"\\$*?[{]"""
-                  r"|export[ \t]+-|(?s:export[ \t].*\{.*(,|\.\.).*\})")
+                  r"|export[ \t]+-|(?s:export[ \t].*\{.*(,|\.\.).*\})"
+                  rf"|\b({'|'.join(RESERVED_NAMES)})=|\$\{{?({'|'.join(OWN_NAMES)})\b")
 
 # `column` is the preset's place in the driver's answers. Either shell may be a system's sh. Docker
 # starts slowly, so it gets every tenth file.

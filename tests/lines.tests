@@ -126,7 +126,7 @@ test "python-dotenv takes a # in a name for the start of a comment" {
 }
 
 test "any word is a name, whatever else the dialect says" (other: Dialect) {
-  dialect = Dialect { ..other, names: :words, max_line_size: none }
+  dialect = Dialect { ..other, names: :words, max_line_size: none, reserved_names: [] }
   for c in ("!\"#$%&'()*+,-./:;<>?@[\\]^_`\{|\}~").chars {
     name = "a{c}b"
     expect envfiles.examine("{name}=", dialect).lines == [:sets(Setting { name, value: "" })]

@@ -1,6 +1,7 @@
 import envfiles { Dialect, Meaning, Problem, Setting, compare, examine, spell }
+import envfiles/dialects { References }
 import envfiles/presets { docker, python_dotenv, shell }
-import ./helpers { Lines, Readers, dialects_of, file_of, shown, variables }
+import ./helpers { Lines, Readers, dialects_of, file_of, shown, test_limit, variables }
 
 fn sets(name: Str, value: Str) -> Meaning { :sets(Setting { name, value }) }
 
@@ -51,6 +52,44 @@ test "a reference to a reserved name is refused even if it's passed, unless it i
   given = variables([("RANDOM", "4")])
   expect shown("SEED=$RANDOM\n", shell, given) fails Problem { line: 1, .. }
   expect shown("A=1\nB=$\{A:-$RANDOM\}\nC='$RANDOM'\n", shell, given) == "A=<1> B=<1> C=<$RANDOM>"
+}
+
+// Returns each line that the shell refuses.
+fn refusals(text: Str) -> List<envfiles.Reason> {
+  examine(text, shell, max_total_size: test_limit).problems().map(problem => problem.reason)
+}
+
+test refusals {
+  "export UID=1"              => [:reserved_name("UID")]
+  "UID=$(id -u)"              => [:reserved_name("UID")]
+  "IFS='\n'\nA=$IFS"          => [:reserved_name("IFS"), :reserved_name("IFS")]
+  `A=${B:-$RANDOM}`           => [:reserved_name("RANDOM")]
+  "PATH=$PATH:/opt"           => [:supplied_name("PATH")]
+  "export PWD\nA=$PWD\nPWD=/" => [:supplied_name("PWD")]
+  "A=$PWD\nB=$A\nC=$D"        => [:supplied_name("PWD"), :unknown_reference("A")]
+  "PWD=~\nA=$PWD"             => [:unsupported('~'), :unknown_reference("PWD")]
+  "TERM=\nA=$TERM$UIDS$pwd"   => []
+  "export UID"                => []
+  "UID"                       => [:no_value]
+  "UID =1"                    => [:misplaced_space]
+}
+
+test "a listed name spoils the file even for a reader that skips bad lines" {
+  dialect = Dialect {
+    ..python_dotenv,
+    references: References { unset: :refused },
+    reserved_names: ["R"],
+    supplied_names: ["S"],
+  }
+
+  expect examine(each(`A=${U}`, "R", "S=1\nA=$\{S\}"), dialect).is_usable()
+  text = each("R=1", `A=${R}`, `A=${S}`, `A=${U}${R}`, `A=${U}${S}`, "S=1\nS\nA=$\{S\}")
+  expect not examine(text, dialect).is_usable()
+}
+
+test "reserving one name doesn't change how another is spelled" {
+  expect spell("B", `'"`, [Dialect { ..python_dotenv, reserved_names: ["A"] }, shell])
+    == `B="'\""` + "\n"
 }
 
 test "a line gets a value just when it doesn't depend on what the reader holds itself" {

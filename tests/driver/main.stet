@@ -22,7 +22,7 @@ data Row is Json { text: Text, answers: List<Answer> }
 fn answer(reading: envfiles.Reading) -> Answer {
   Answer {
     is_usable: reading.is_usable(),
-    is_unknown: reading.problems().any(problem => problem.reason is :unsupported(_)),
+    is_unknown: reading.problems().any(problem => problem.reason.is_unsupported()),
     bad_lines: reading.problems().map(problem => problem.line),
     settings: reading.settings().map(setting => (setting.name, setting.value)),
   }
