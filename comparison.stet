@@ -123,7 +123,7 @@ pub fn compare(
       disagreements.push(Disagreement {
         line,
         source,
-        rivals: rivals_at(index, sources, readings, dialects),
+        rivals: rivals_at(index, sources, readings, dialects, variables),
       })
     } else if first is :refused(_) {
       unreadable_lines.push(line)
@@ -251,7 +251,13 @@ fn has_same_effect(a: Meaning, b: Meaning) -> Bool {
   }
 }
 
-fn rivals_at(index: Size, sources: [Str], readings: [Reading], dialects: [Dialect]) -> List<Rival> {
+fn rivals_at(
+  index: Size,
+  sources: [Str],
+  readings: [Reading],
+  dialects: [Dialect],
+  variables: Variables,
+) -> List<Rival> {
   proved require index < sources.size and have_lines(readings, sources.size)
 
   claim every rival in result { is_spelled_right(rival, dialects) }
@@ -265,7 +271,7 @@ fn rivals_at(index: Size, sources: [Str], readings: [Reading], dialects: [Dialec
       rival.dialects.push(reading.dialect.name)
     } else {
       end = end_of_rival(index, meaning, sources.size, readings)
-      spelling = spelling_in_place(index, end, meaning, sources, readings, dialects)
+      spelling = spelling_in_place(index, end, meaning, sources, readings, dialects, variables)
       rivals.push(Rival {
         dialects: [reading.dialect.name],
         meaning,

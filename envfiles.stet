@@ -13,6 +13,7 @@ import ./dialects { Mark }
 import ./internal/doubts { Doubts, Reach, reaches }
 import ./internal/expansion { Scope, expand }
 import ./internal/reasons
+import ./internal/shields { find_shields }
 import ./internal/syntax
 import ./internal/visible { visible }
 

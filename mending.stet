@@ -69,6 +69,7 @@ fn spelling_in_place(
   sources: [Str],
   readings: [Reading],
   dialects: [Dialect],
+  variables: Variables,
 ) -> Text? {
   proved require start < end <= sources.size and have_lines(readings, sources.size)
 
@@ -86,8 +87,15 @@ fn spelling_in_place(
   // Another reader's value may go on past `end`, and it would read the rest as statements.
   var common_end = end
   while common_end < sources.size and is_inside_value(common_end, readings) { common_end += 1 }
-  if common_end > end and not can_stand_alone(sources[end..common_end], dialects) { return none }
-  if readings.any(reading => may_break_references(reading, start, end, setting)) { return none }
+  rest = sources[end..common_end]
+  if not rest.is_empty() and not can_stand_alone(rest, dialects) { return none }
+  for reading in readings {
+    if may_break_references(reading, start, end, setting)
+        or may_uncover_own_name(reading, start, end, setting)
+        or may_release_own_name(reading, end, rest, variables) {
+      return none
+    }
+  }
 
   open_quotes =
     readings.flat_map(reading => reading.open_quotes.filter(quote => quote.line <= start))
@@ -100,14 +108,17 @@ fn is_inside_value(index: Size, readings: [Reading]) -> Bool {
 
 // Says whether every dialect can read these lines, with nothing that runs on into later ones.
 fn can_stand_alone(sources: [Str], dialects: [Dialect]) -> Bool {
-  // The first line feed keeps a byte order mark from being skipped.
-  text = "\n{sources.join("\n")}\n"
   dialects.all(dialect => {
-    file = syntax.parse(text, dialect)
+    file = parse_alone(sources, dialect)
     file.open_quotes.is_empty()
       and file.lines.last() is some(:blank)
       and not file.lines.any(line => line is :bad(_, _))
   })
+}
+
+fn parse_alone(sources: [Str], dialect: Dialect) -> syntax.File {
+  // The first line feed keeps a byte order mark from being skipped.
+  syntax.parse("\n{sources.join("\n")}\n", dialect)
 }
 
 // A reader that refuses unset names could refuse a later line if a spelling took a name from it,
@@ -125,4 +136,44 @@ fn may_break_references(reading: Reading, start: Size, end: Size, setting: Setti
   not keeps_first
     or reading.lines[start + 1..end].any(meaning => meaning is :sets(_) | :clears(_))
     or reading.lines.get(end) is some(:continues(_))
+}
+
+// A later line could come to need one of the reader's own values if a spelling emptied a shield, or
+// took away a line that gives a value to a shield or a supplied name.
+fn may_uncover_own_name(reading: Reading, start: Size, end: Size, setting: Setting) -> Bool {
+  proved require start < end <= reading.lines.size
+
+  var is_unchanged = reading.lines[start] == :sets(setting)
+  for index in start..end {
+    name = match reading.lines[index] {
+      :sets(before) => before.name
+      :clears(cleared) => cleared
+      :nothing | :continues(_) | :refused(_) => continue
+    }
+
+    is_needed = is_shield(reading, name, end) or reading.dialect.supplied_names.has(name)
+    if name != setting.name and is_needed { return true }
+    if index > start { is_unchanged = false }
+  }
+
+  setting.value == "" and not is_unchanged and is_shield(reading, setting.name, end)
+}
+
+// So could the lines from `end` on that the reader took as part of a value, or those below them.
+fn may_release_own_name(reading: Reading, end: Size, rest: [Str], variables: Variables) -> Bool {
+  if reading.lines.get(end) is not some(:continues(_)) { return false }
+  earlier = Map<Text, Text?>()
+  unknown = Doubts()
+  scope = Scope { earlier, variables, doubts: unknown }
+  parse_alone(rest, reading.dialect).lines.any(line => match line {
+    :assignment(name, pieces) =>
+      is_shield(reading, name, end) or scope.has_own_name(pieces, reading.dialect)
+    :lone_name(name) => is_shield(reading, name, end) or reading.dialect.supplied_names.has(name)
+    :blank | :continues(_) | :bad(_, _) => false
+  })
+}
+
+// Says whether a line from `start` on relies on this name as a shield.
+fn is_shield(reading: Reading, name: Str, start: Size) -> Bool {
+  reading.shields.get(name) is some(index) and index >= start
 }

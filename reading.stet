@@ -26,6 +26,7 @@ pub type Reading {
   // A name that has been cleared has none.
   values: Map<Text, Text?>,
   open_quotes: List<syntax.OpenQuote>,
+  shields: Map<Text, Int>,
 }
   claim holds_just(@values, @lines)
 
@@ -114,7 +115,7 @@ pub fn examine(
 
   file = syntax.parse(text, dialect)
   var lines = List<Meaning>(), values = Map<Text, Text?>(), room: Size = max_total_size
-  var unknown = Doubts()
+  var unknown = Doubts(), shielded = Set<Int>()
   for index, line in file.lines {
     invariant lines.size == index
     invariant every i in 0..index {
@@ -127,6 +128,12 @@ pub fn examine(
 
     scope = Scope { earlier: values, variables, doubts: unknown }
     meaning = meaning_of(line, dialect, scope, room) else fail TooLarge { line: index + 1 }
+    if meaning is :sets(_)
+        and line is :assignment(_, pieces)
+        and scope.has_own_name(pieces, dialect) {
+      shielded.add(index)
+    }
+
     match meaning {
       :sets(setting) => {
         room = Size.of(room - setting.value.size) else fail TooLarge { line: index + 1 }
@@ -144,7 +151,8 @@ pub fn examine(
     lines.push(meaning)
   }
 
-  Reading { dialect, lines, values, open_quotes: file.open_quotes }
+  shields = find_shields(file.lines, shielded)
+  Reading { dialect, lines, values, open_quotes: file.open_quotes, shields }
 }
 
 spec fn value_size(meaning: Meaning) -> Int {

@@ -27,6 +27,13 @@ fn Scope.own_name_refusal(self, name: Str, dialect: Dialect) -> Reason? {
   if has_value { none } else { :supplied_name(name) }
 }
 
+// Says whether a value has such a reference, even in a default that isn't used.
+pub fn Scope.has_own_name(self, pieces: [Piece], dialect: Dialect) -> Bool {
+  pieces.any(
+    piece => piece.reference() is some(name) and @own_name_refusal(name, dialect) is not none
+  )
+}
+
 // Returns none if the value has more than `room` bytes. A value that's refused takes no room, so
 // the rest of its references are still looked up.
 pub fn expand(pieces: [Piece], dialect: Dialect, scope: Scope, room: Size) -> Text? fails Reason {

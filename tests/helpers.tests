@@ -36,8 +36,8 @@ pub table Fragment | text: Str {
 
 pub fn joined(fragments: [Fragment]) -> Text { fragments.map(fragment => fragment.text).join("") }
 
-// A preset or a generated dialect.
-pub type Reader = shell | docker | python_dotenv | other(Dialect)
+// A preset, a shell whose own names are among those that tests use, or a generated dialect.
+pub type Reader = shell | docker | python_dotenv | owning_shell | other(Dialect)
 pub type Readers = List<Reader> where 1 <= it.size <= 3
 
 pub fn dialects_of(readers: Readers) -> List<Dialect> {
@@ -45,6 +45,7 @@ pub fn dialects_of(readers: Readers) -> List<Dialect> {
     :shell => presets.shell
     :docker => presets.docker
     :python_dotenv => presets.python_dotenv
+    :owning_shell => Dialect { ..presets.shell, name: "owning shell", supplied_names: ["B", "C"] }
     :other(dialect) => dialect
   })
 }

@@ -64,6 +64,28 @@ test "no spelling makes a reader refuse a later reference" {
   expect mendings("A=it's\nB=$U\\'\n", [python_dotenv, strict_shell])[0] is none
 }
 
+test "no spelling brings out a reference to a reader's own name" {
+  // An empty value would bring in the default.
+  rest = each(`B=${A:-$RANDOM}`, "C=$A\nB=$\{C:-$PWD\}")
+  expect mendings("A='$\{U\}'\n{rest}\n", [python_dotenv, shell])[0] is none
+
+  // The reference was inside quotes.
+  expect mendings("A=it's\nB=$PWD\\'\n", [python_dotenv, shell])[0] is none
+
+  // The spelling would replace the line that sets it.
+  supplying = Dialect { ..python_dotenv, supplied_names: ["B"] }
+  expect mendings("A=x\\\nB=2\nC=$\{B\}\n", [shell, supplying])[0] is none
+}
+
+test "a reader's own name doesn't hold back a spelling that has no bearing on it" {
+  rest = each("B=$PWD", `B=$A${X:-$RANDOM}`, "PWD=/\nB=$\{A:-$PWD\}")
+  expect mendings("A='$\{U\}'\n{rest}\n", [python_dotenv, shell])[0] == "A=\n{rest}\n"
+  expect mendings("TERM='$\{U\}'\nB=$TERM\n", [python_dotenv, shell])[0] == "TERM=\nB=$TERM\n"
+
+  supplying = Dialect { ..shell, supplied_names: ["X"] }
+  expect mendings("A=it's\nB=$X\\'\n", [python_dotenv, supplying])[0] is not none
+}
+
 // What kind of statement a line is, which stays the same even if its references change.
 fn outline(meaning: Meaning, shift: Int) -> Text {
   match meaning {
@@ -105,6 +127,9 @@ fn check_mended(before: Reading, after: Reading, line: Int, rival: Rival, releas
   for index, was in old_rest {
     // A line that lacked a name may still lack it, or have it now.
     if was is :refused(:unset_reference(_) | :unknown_reference(_)) { continue }
+
+    // A spelling may give a supplied name its value, or put a default out of use.
+    if was is :refused(:supplied_name(_) | :reserved_name(_)) { continue }
 
     // Some other line that spoiled the file may still leave a name in doubt.
     if not before.is_usable() and new_rest[index] is :refused(:unknown_reference(_)) { continue }
@@ -186,6 +211,32 @@ test "every suggestion works in each short file of lines that open and close val
     `C=${A:-$B}`,
     "A",
     "",
+  ]
+  for first in lines {
+    for second in lines {
+      for third in lines { check_spellings("{first}\n{second}\n{third}", dialects) }
+    }
+  }
+}
+
+test "every suggestion works in each short file that has a reader's own names" {
+  set_time_limit(120s)
+  (plain, base) = each((python_dotenv, shell), (shell, python_dotenv))
+  dialects = [plain, Dialect { ..base, reserved_names: ["R"], supplied_names: ["S"] }]
+  lines = [
+    "A= #x",
+    `A='${U}'`,
+    `A=x\`,
+    "A=it's",
+    "S=1",
+    "S",
+    `B=${A}`,
+    "B=1",
+    `B=${S}\'`,
+    "B= #'",
+    `C=${A:-$R}`,
+    `C=${B:-$S}`,
+    `C=${S}`,
   ]
   for first in lines {
     for second in lines {
