@@ -55,7 +55,8 @@ pub data Rival {
   dialects: List<Text>,
   meaning: Meaning,
   // If this meaning is the intended one, what to write so that every dialect has it. It ends in a
-  // line feed, and goes in place of `line_count` lines.
+  // line feed, and goes in place of `line_count` lines. It keeps their export prefix if every
+  // dialect allows one, and their trailing comment, which may move to a line above the assignment.
   spelling: Text?,
   // How many lines the statement takes, from the disagreement's line on. If these dialects differ
   // over that, it's the fewest.
@@ -183,8 +184,7 @@ spec fn lists_every_reader(rivals: [Rival], index: Int, readings: [Reading]) -> 
 
 spec fn is_spelled_right(rival: Rival, dialects: [Dialect]) -> Bool {
   spelling = rival.spelling else return true
-  rival.meaning is :sets(setting)
-    and every dialect in dialects { reads_back(spelling, setting.name, setting.value, dialect) }
+  rival.meaning is :sets(setting) and spells(spelling, setting, dialects)
 }
 
 // Says whether every dialect can read every line, and reads it alike.

@@ -1,5 +1,5 @@
-// Decides which lines a spelling replaces, and whether it's safe among the file's other lines.
-// Positions here are indexes into a reading's lines, which start at 0.
+// Decides which lines a spelling replaces, what it keeps of them, and whether it's safe among the
+// file's other lines. Positions here are indexes into a reading's lines, which start at 0.
 
 part of envfiles
 
@@ -75,7 +75,7 @@ fn spelling_in_place(
 
   claim if result is some(spelling) {
     meaning is :sets(setting)
-      and (every dialect in dialects { reads_back(spelling, setting.name, setting.value, dialect) })
+      and spells(spelling, setting, dialects)
       and every reading in readings { not continues_at(reading, start) }
   }
 
@@ -99,7 +99,29 @@ fn spelling_in_place(
 
   open_quotes =
     readings.flat_map(reading => reading.open_quotes.filter(quote => quote.line <= start))
-  spell_avoiding(open_quotes.map(quote => quote.mark), setting.name, setting.value, dialects)
+  open_marks = open_quotes.map(quote => quote.mark)
+  keeps_export = dialects.all(dialect => dialect.allows_export)
+    and readings.any(reading => reading.trimmings.exports.has(start))
+  prefix = if keeps_export { "export " } else { "" }
+  assignment = try spell_avoiding(open_marks, prefix, setting.name, setting.value, dialects)
+
+  // The comment can have an open mark in it, since it didn't close that quote before.
+  comment = comment_of_rival(start, end, meaning, readings) else return assignment
+  with_comment(assignment, comment, setting, dialects)
+}
+
+// Returns the statement's trailing comment, if all the readers that give it this meaning find one.
+// If they start it at different places, the shortest is what they all take for a comment.
+fn comment_of_rival(start: Size, end: Size, meaning: Meaning, readings: [Reading]) -> Text? {
+  var shortest: Text? = none
+  for reading in readings {
+    if reading.lines.get(start) != meaning { continue }
+    comment = try reading.trimmings.comments.get(end - 1)
+    if shortest is some(other) and other.size <= comment.size { continue }
+    shortest = comment
+  }
+
+  shortest
 }
 
 fn is_inside_value(index: Size, readings: [Reading]) -> Bool {

@@ -26,6 +26,7 @@ pub type Reading {
   // A name that has been cleared has none.
   values: Map<Text, Text?>,
   open_quotes: List<syntax.OpenQuote>,
+  trimmings: syntax.Trimmings,
   shields: Map<Text, Int>,
 }
   claim holds_just(@values, @lines)
@@ -152,7 +153,14 @@ pub fn examine(
   }
 
   shields = find_shields(file.lines, shielded)
-  Reading { dialect, lines, values, open_quotes: file.open_quotes, shields }
+  Reading {
+    dialect,
+    lines,
+    values,
+    open_quotes: file.open_quotes,
+    trimmings: file.trimmings,
+    shields,
+  }
 }
 
 spec fn value_size(meaning: Meaning) -> Int {

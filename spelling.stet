@@ -12,25 +12,55 @@ pub fn spell(name: Str, value: Str, dialects: [Dialect]) -> Text? {
     every dialect in dialects { reads_back(line, name, value, dialect) }
   }
 
-  spell_avoiding([], name, value, dialects)
+  spell_avoiding([], "", name, value, dialects)
 }
 
-// The same, but without the marks of quotes that an earlier line has left open.
-fn spell_avoiding(open_marks: [Mark], name: Str, value: Str, dialects: [Dialect]) -> Text? {
+// The same, but after a prefix, and without the marks of quotes that an earlier line has left open.
+fn spell_avoiding(
+  open_marks: [Mark],
+  prefix: Str,
+  name: Str,
+  value: Str,
+  dialects: [Dialect],
+) -> Text? {
   claim if result is some(line) {
     every dialect in dialects { reads_back(line, name, value, dialect) }
   }
 
   for escaping in Escaping.all {
     for mark in ["", "'", `"`, "`"] {
-      line = "{name}={mark}{escaped(name, value, mark, escaping, dialects)}{mark}\n"
+      line = "{prefix}{name}={mark}{escaped(name, value, mark, escaping, dialects)}{mark}\n"
       if is_acceptable(line, open_marks, name, value, dialects) { return line }
     }
   }
 
   // Where quotes are joined, each kind can hold the other's mark.
-  joined = "{name}='{value.replace("'", `'"'"'`)}'\n"
+  joined = "{prefix}{name}='{value.replace("'", `'"'"'`)}'\n"
   if is_acceptable(joined, open_marks, name, value, dialects) { joined } else { none }
+}
+
+// Puts a comment after an assignment, or else on a line above it. Returns none if some dialect
+// would miss the value either way.
+fn with_comment(assignment: Str, comment: Str, setting: Setting, dialects: [Dialect]) -> Text? {
+  claim if result is some(spelling) { spells(spelling, setting, dialects) }
+
+  beside = "{assignment.trim_suffix("\n")} {comment}\n"
+  if dialects.all(dialect => reads_back(beside, setting.name, setting.value, dialect)) {
+    return beside
+  }
+
+  above = "{comment}\n{assignment}"
+  is_safe = dialects.all(
+    dialect => reads_back(above, setting.name, setting.value, dialect, comment_lines: 1)
+  )
+  if is_safe { above } else { none }
+}
+
+spec fn spells(text: Text, setting: Setting, dialects: [Dialect]) -> Bool {
+  (every dialect in dialects { reads_back(text, setting.name, setting.value, dialect) })
+    or every dialect in dialects {
+      reads_back(text, setting.name, setting.value, dialect, comment_lines: 1)
+    }
 }
 
 fn is_acceptable(
@@ -45,12 +75,18 @@ fn is_acceptable(
 }
 
 // Says whether the text is just this assignment, with no reference in it, and nothing that would
-// run on into the lines after it.
-fn reads_back(text: Str, name: Str, value: Str, dialect: Dialect) -> Bool {
+// run on into the lines after it. It comes after `comment_lines` lines that do nothing.
+fn reads_back(text: Str, name: Str, value: Str, dialect: Dialect, comment_lines: Size = 0) -> Bool {
+  claim if result {
+    every i, line in syntax.parse(text, dialect).lines {
+      i == comment_lines or line is :blank | :continues(_)
+    }
+  }
+
   file = syntax.parse(text, dialect)
   lines = file.lines
-  if lines.size < 2 or not file.open_quotes.is_empty() { return false }
-  :assignment(found_name, pieces) = lines[0] else return false
+  if lines.size < comment_lines + 2 or not file.open_quotes.is_empty() { return false }
+  :assignment(found_name, pieces) = lines[comment_lines] else return false
   is_value = match pieces {
     [] => value.is_empty()
     [:literal(found_value)] => found_value == value
@@ -59,7 +95,8 @@ fn reads_back(text: Str, name: Str, value: Str, dialect: Dialect) -> Bool {
 
   found_name == name
     and is_value
-    and lines[1..lines.size - 1].all(line => line is :continues(_))
+    and lines[..comment_lines].all(line => line is :blank)
+    and lines[comment_lines + 1..lines.size - 1].all(line => line is :continues(_))
     and lines[lines.size - 1] is :blank
 }
 

@@ -15,17 +15,25 @@ pub type Line =
 // A quote that was searched to the end of the file, so that a later mark could still close it.
 pub data OpenQuote { mark: Mark, line: Int }
 
-pub data File { lines: List<Line>, open_quotes: List<OpenQuote> }
+// What the statements have besides their names and values, by the index of the line that it's on.
+pub data Trimmings {
+  exports: Set<Int> = Set(),
+  // A trailing comment runs from its # to the end of its line, less any final CR.
+  comments: Map<Int, Text> = Map(),
+}
+
+pub data File { lines: List<Line>, open_quotes: List<OpenQuote>, trimmings: Trimmings }
 
 type Scanner {
   chars: [Char],
   dialect: read Dialect,
   at: Size = 0,
   // The line that the current statement starts on.
-  line: Int = 1,
+  line: Size = 1,
   // The current statement's name, once an = has been found after it.
   assigned: Text? = none,
   open_quotes: List<OpenQuote> = [],
+  trimmings: Trimmings = Trimmings {},
   // For each Mark, how far a search has gone without finding one that closes. This keeps many
   // unclosed quotes from taking quadratic time.
   searched: [Size; 3] = [0; 3],
@@ -51,6 +59,7 @@ pub fn parse(text: Str, dialect: Dialect) -> File {
       Line.blank
     }
 
+    comment = if refusal is none and line is not :blank { scanner.comment() } else { none }
     scanner.skip_while(c => c != '\n')
     later = extents[lines.size + 1..]
     continued = later.find_where(extent => extent.start > scanner.at) else later.size
@@ -73,9 +82,10 @@ pub fn parse(text: Str, dialect: Dialect) -> File {
 
     lines.push(line)
     lines.grow_by(continued, :continues(scanner.line))
+    if comment is some(found) { scanner.trimmings.comments[lines.size - 1] = found }
   }
 
-  File { lines, open_quotes: scanner.open_quotes }
+  File { lines, open_quotes: scanner.open_quotes, trimmings: scanner.trimmings }
 }
 
 // A bad assignment may hold others, as "export A=1 B=2" does. Any other bad statement may be a
@@ -123,6 +133,7 @@ fn Scanner.statement(edit self) -> Line fails Reason {
   if @is_at_line_end() or @peek() == '#' { return :blank }
 
   is_exported = @skip_export()
+  if is_exported { @trimmings.exports.add(@line - 1) }
   if is_exported and @is_at_comment() {
     if dialect.lone_name is :refused { fail :bad_name }
     return :blank
@@ -197,6 +208,7 @@ fn Scanner.value(edit self, is_exported: Bool) -> List<Piece> fails Reason {
       if dialect.after_quote is :joined { continue }
       @skip_blanks()
       if dialect.after_quote is :refused and not @is_at_end_or_comment() { fail :text_after_quote }
+      @skip_while(ignored => ignored is not '#' | '\n')
       return value
     }
 
@@ -218,6 +230,13 @@ fn Scanner.value(edit self, is_exported: Bool) -> List<Piece> fails Reason {
   @skip_blanks()
   if not @is_at_end_or_comment() { fail @refusal_at(@at, :misplaced_space) }
   value
+}
+
+// Returns the comment that starts here, at the end of a statement.
+fn Scanner.comment(self) -> Text? {
+  if not @is_at_comment() { return none }
+  rest = @chars[@at..]
+  Text.from_chars(rest[..rest.find('\n') else rest.size]).trim_end_chars("\r")
 }
 
 // Says whether a shell's unquoted characters may hold a list such as {a,b} or {1..3}.
@@ -340,6 +359,8 @@ fn Scanner.is_at_comment(self) -> Bool {
 fn Scanner.is_at_end_or_comment(self) -> Bool { @is_at_line_end() or @is_at_comment() }
 
 fn Scanner.skip_while(edit self, accepts: fn(Char) -> Bool) {
+  claim @at >= old @at and @chars == old @chars
+
   while @at < @chars.size and accepts(@chars[@at]) { @at += 1 }
 }
 

@@ -20,6 +20,9 @@ fn main() {
   check("plain lines", numbered("some/value"), all, 0, 50_000)
   check("quoted lines", numbered(`"value"`), all, 50_000, 0)
   check("no spelling", numbered(`"it's $5"`), all, 50_000, 0)
+  check("comments", numbered(" #a-note"), [shell, python_dotenv], 50_000, 0)
+  check("own names", numbered(`${PWD}/a`), [shell, python_dotenv], 50_000, 0)
+  check("shields", "A=1\n" + numbered(`${A:-$UID}\n`), [shell, python_dotenv], 50_000, 1)
   check("one long value", "A=\"{"a b\n".repeat(250_000)}\"\n", [shell, python_dotenv], 0, 1)
   check("long statements", numbered("\"a\\\nb\""), [shell, python_dotenv], 50_000, 0)
   check("overlapping values", numbered("x'\nB='"), [shell, python_dotenv], 100_000, 0)

@@ -20,6 +20,7 @@ pub table Fragment | text: Str {
   accent           | "é"
   space            | " "
   hash             | "#"
+  comment          | " #"
   single           | "'"
   double           | `"`
   backtick         | "`"

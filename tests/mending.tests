@@ -105,10 +105,13 @@ fn names_it(meaning: Meaning, name: Str) -> Bool {
 // first `released` lines below those that it replaced were inside a value for some reader.
 fn check_mended(before: Reading, after: Reading, line: Int, rival: Rival, released: Int) {
   :sets(setting) = rival.meaning else panic("only a setting has a spelling")
-  size = (rival.spelling else panic("there's no spelling")).count("\n")
+  spelling = rival.spelling else panic("there's no spelling")
+  size = spelling.count("\n")
+  first = if spelling.starts_with("#") { line + 1 } else { line }  // This is the assignment's line.
   expect after.lines[..line - 1] == before.lines[..line - 1]
-  expect after.lines[line - 1] == rival.meaning
-  expect after.lines[line..line - 1 + size].all(meaning => meaning == :continues(line))
+  expect after.lines[line - 1..first - 1].all(meaning => meaning is :nothing)
+  expect after.lines[first - 1] == rival.meaning
+  expect after.lines[first..line - 1 + size].all(meaning => meaning == :continues(first))
 
   // The harm would be a reader that gives up, or doesn't end with the value that was chosen.
   old_rest = before.lines[line - 1 + rival.line_count..]
@@ -179,6 +182,13 @@ fn check_spellings(text: Str, dialects: [Dialect]) {
 
 test "every suggestion works where it's put" (lines: Lines, readers: Readers) {
   check_spellings(file_of(lines), dialects_of(readers))
+}
+
+test "a comment keeps a mark that didn't close an earlier quote" {
+  text = "A=\"x\nB=a b # 5\\\"\n"
+  dialects = [Dialect { ..shell, spaces: :trimmed }, shell]
+  check_spellings(text, dialects)
+  expect mendings(text, dialects)[0] == "A=\"x\nB='a b' # 5\\\"\n"
 }
 
 test "a spelling can bring out a reference that another bad line leaves in doubt" {

@@ -29,6 +29,18 @@ test "a report shows a multi-line spelling" {
     """
 }
 
+test "a report shows a spelling's export and comment" {
+  expect compare("export A= #x", [shell, python_dotenv]).report() == """
+    line 1: export A= #x
+      shell: A is «»
+        for all, write: #x
+          and below it: export A=
+      python-dotenv: A is «#x»
+        for all, write: export A=#x
+    portable: (none)
+    """
+}
+
 test "a report says who can't use the file" {
   expect compare("A=1\nexport B=2\n=3\n", [docker, python_dotenv]).report() == """
     line 2: export B=2

@@ -1,6 +1,6 @@
 import envfiles { Dialect, compare, examine }
 import envfiles/presets { docker, python_dotenv, shell }
-import ./helpers { Fragment, Readers, Value, Wrapper, dialects_of, joined, test_limit }
+import ./helpers { Fragment, Readers, Value, Wrapper, dialects_of, joined, test_limit, variables }
 
 // Returns the spelling of each rival of the first disagreement.
 fn spellings(text: Str, dialects: [Dialect]) -> List<Text?> {
@@ -34,6 +34,48 @@ test "it's only a comment for the rival that takes it for one" {
   expect spellings("A= #x\n", [shell, python_dotenv]) == [some("#x\nA=\n"), some("A=#x\n")]
 }
 
+test "a comment has to be one for all of the rival's dialects" {
+  ignoring = Dialect { ..python_dotenv, after_quote: :ignored }
+  plain = Dialect { ..ignoring, trailing_comments: :never }
+  expect spellings(`A="x" y #1`, [ignoring, docker])[0] == "#1\nA=x\n"
+  expect spellings(`A="x" y #1`, [ignoring, plain, docker])[0] == "A=x\n"
+
+  // Both give A the value #1, but one gets it from E, and takes more of the line for a comment.
+  eager = Dialect { ..shell, trailing_comments: :anywhere }
+  text = ["E=", `E="${E:-#1}"`, `A=${E}#1 #2`].join("\n")
+  literal = Dialect { ..python_dotenv, unquoted: docker.unquoted }
+  comparison = compare(text, each([eager, python_dotenv, literal], [python_dotenv, eager, literal]))
+  expect comparison.disagreements[1].rivals[0].spelling == "A='#1' #2\n"
+}
+
+test "a comment is found right after a quote, and on a statement's last line" {
+  expect spellings(`A="x"#y`, [python_dotenv, shell]) == [some("A=x #y\n"), some("A=x#y\n")]
+  expect spellings("export A=\"x #1\\\ny\" #2\n", [shell, python_dotenv])
+    == [some("export A='x #1y' #2\n"), some("export A='x #1\\\ny' #2\n")]
+}
+
+test "a name that inherits its value keeps its export and its comment" {
+  inheriting = Dialect { ..python_dotenv, lone_name: :inherits }
+  comparison = compare("export X # mine", [inheriting, shell], variables([("X", "1")]))
+  expect comparison.disagreements[0].rivals[0].spelling == "export X=1 # mine\n"
+}
+
+test "a name that only looks like an export isn't one" {
+  expect spellings("export=a b", [python_dotenv, shell])[0] == "export='a b'\n"
+}
+
+test "braces are quoted after an export, where bash would expand them" {
+  expect spellings(`export A={a,b}`, [python_dotenv, shell])[0] == `export A='{a,b}'` + "\n"
+}
+
+test "there's no spelling if there's no safe place for the comment or the export" {
+  expect spellings("A=1 # a\rB=2\n", [shell, python_dotenv])[0] is none
+
+  short = Dialect { ..shell, max_line_size: 8 }
+  expect spellings("A=a b #2345678", [python_dotenv, short])[0] == "#2345678\nA='a b'\n"
+  expect spellings(each("A=a b #23456789", "export A=a b"), [python_dotenv, short])[0] is none
+}
+
 // Checks the spellings of a statement that ends in this note. The note is a comment to a reader
 // whose value doesn't have its words.
 fn check_nothing_lost(prefix: Str, value: Str, note: Str, dialects: [Dialect]) {
@@ -42,11 +84,14 @@ fn check_nothing_lost(prefix: Str, value: Str, note: Str, dialects: [Dialect]) {
   for rival in disagreement.rivals {
     spelling = rival.spelling else continue
     :sets(setting) = rival.meaning else panic("only a setting has a spelling")
-    is_above = spelling.starts_with("{note}\n")
-    assignment = spelling.trim_prefix("{note}\n")
+    is_above = spelling.starts_with("#")
+    above: Str = if is_above { spelling.cut('\n').0 } else { "" }
+    assignment = spelling.trim_prefix("{above}\n")
     for dialect in dialects { expect envfiles.read(spelling, dialect) == [setting] }
-    expect assignment.starts_with("export A=")
-      == (prefix != "" and dialects.all(dialect => dialect.allows_export))
+
+    // Where a space isn't a blank, the prefix is just part of the name.
+    expect assignment.starts_with("export {setting.name}=")
+      == (prefix != "" and setting.name == "A" and dialects.all(dialect => dialect.allows_export))
 
     // A reader with no comments may still ignore what follows a quote.
     is_comment = rival.statement.contains("memo")
@@ -54,12 +99,18 @@ fn check_nothing_lost(prefix: Str, value: Str, note: Str, dialects: [Dialect]) {
       and comparison.readings.all(
         each => each.lines[0] != rival.meaning or each.dialect.trailing_comments is not :never
       )
-    if is_comment { expect is_above or spelling.ends_with(" {note}\n") }
+    if is_comment {
+      expect above.ends_with(note) or spelling.ends_with(" {note}\n")
+    }
+
     expect spelling.count("memo") == setting.value.count("memo") + (if is_comment { 1 } else { 0 })
 
-    // A comment only moves if it has to.
     if is_above {
-      beside = "{assignment.trim_suffix("\n")} {note}\n"
+      // A # that was drawn for the value can start a comment before the note.
+      expect above == note or (value.has('#') and rival.statement.ends_with(above))
+
+      // A comment only moves if it has to.
+      beside = "{assignment.trim_suffix("\n")} {above}\n"
       expect dialects.any(dialect => examine(beside, dialect).lines[0] != rival.meaning)
     }
   }
