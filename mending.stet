@@ -16,11 +16,30 @@ pub fn Disagreement.mend(self, text: Str, rival: Rival) -> Text? {
 }
 
 // A spelling starts where every reader starts a statement, and replaces a whole statement of the
-// rival's readers and no other.
+// rival's readers and no other. It keeps that statement's comment.
 spec fn is_well_placed(rival: Rival, start: Int, readings: [Reading]) -> Bool {
-  rival.spelling is none
-    or ((every reading in readings { not continues_at(reading, start) })
-      and ends_statement(start, start + rival.line_count, rival.meaning, readings))
+  spelling = rival.spelling else return true
+  end = start + rival.line_count
+  (every reading in readings { not continues_at(reading, start) })
+    and ends_statement(start, end, rival.meaning, readings)
+    and keeps_comment(spelling, start, end, rival.meaning, readings)
+}
+
+// If each of the rival's readers finds a comment after its statement, the spelling has one of
+// those.
+spec fn keeps_comment(
+  spelling: Text,
+  start: Int,
+  end: Int,
+  meaning: Meaning,
+  readings: [Reading],
+) -> Bool {
+  (every reading in readings { reading.lines.get(start) != meaning }) or any reading in readings {
+    reading.lines.get(start) == meaning
+      and if reading.trimmings.comments.get(end - 1) is some(comment) {
+        has_comment(spelling, comment)
+      }
+  }
 }
 
 spec fn ends_statement(start: Int, end: Int, meaning: Meaning, readings: [Reading]) -> Bool {
@@ -79,6 +98,8 @@ fn spelling_in_place(
       and every reading in readings { not continues_at(reading, start) }
   }
 
+  claim if result is some(spelling) { keeps_comment(spelling, start, end, meaning, readings) }
+
   :sets(setting) = meaning else return none
 
   // Nothing written here can help a dialect that takes this line as part of an earlier value.
@@ -113,6 +134,11 @@ fn spelling_in_place(
 // Returns the statement's trailing comment, if all the readers that give it this meaning find one.
 // If they start it at different places, the shortest is what they all take for a comment.
 fn comment_of_rival(start: Size, end: Size, meaning: Meaning, readings: [Reading]) -> Text? {
+  claim (result is none and every reading in readings { reading.lines.get(start) != meaning })
+    or any reading in readings {
+      reading.lines.get(start) == meaning and reading.trimmings.comments.get(end - 1) == result
+    }
+
   var shortest: Text? = none
   for reading in readings {
     if reading.lines.get(start) != meaning { continue }

@@ -12,6 +12,8 @@ pub fn spell(name: Str, value: Str, dialects: [Dialect]) -> Text? {
     every dialect in dialects { reads_back(line, name, value, dialect) }
   }
 
+  claim if dialects.any(dialect => dialect.reserved_names.has(name)) { result is none }
+
   spell_avoiding([], "", name, value, dialects)
 }
 
@@ -42,7 +44,9 @@ fn spell_avoiding(
 // Puts a comment after an assignment, or else on a line above it. Returns none if some dialect
 // would miss the value either way.
 fn with_comment(assignment: Str, comment: Str, setting: Setting, dialects: [Dialect]) -> Text? {
-  claim if result is some(spelling) { spells(spelling, setting, dialects) }
+  claim if result is some(spelling) {
+    spells(spelling, setting, dialects) and has_comment(spelling, comment)
+  }
 
   beside = "{assignment.trim_suffix("\n")} {comment}\n"
   if dialects.all(dialect => reads_back(beside, setting.name, setting.value, dialect)) {
@@ -63,6 +67,11 @@ spec fn spells(text: Text, setting: Setting, dialects: [Dialect]) -> Bool {
     }
 }
 
+spec fn has_comment(spelling: Text, comment: Text) -> Bool {
+  spelling.starts_with(comment)
+    or (spelling.size > 0 and spelling.bytes[..spelling.size - 1].ends_with(comment))
+}
+
 fn is_acceptable(
   line: Str,
   open_marks: [Mark],
@@ -77,6 +86,7 @@ fn is_acceptable(
 // Says whether the text is just this assignment, with no reference in it, and nothing that would
 // run on into the lines after it. It comes after `comment_lines` lines that do nothing.
 fn reads_back(text: Str, name: Str, value: Str, dialect: Dialect, comment_lines: Size = 0) -> Bool {
+  claim if result { not dialect.reserved_names.has(name) }
   claim if result {
     every i, line in syntax.parse(text, dialect).lines {
       i == comment_lines or line is :blank | :continues(_)

@@ -45,6 +45,9 @@ data Extent { start: Size, size: Size }
 // Returns one Line more than the text has line feeds, whatever the dialect.
 pub fn parse(text: Str, dialect: Dialect) -> File {
   claim result.lines.size == text.split('\n').list().size
+  claim every line in result.lines {
+    if line is :assignment(name, _) { not dialect.reserved_names.has(name) }
+  }
 
   (chars, extents) = normalized(text, dialect)
   var scanner = Scanner { chars, dialect }, lines = List<Line>()
