@@ -1,30 +1,5 @@
 # Notes
 
-## Open questions about the spec
-- **Should a shell's own variables be unsupported?** They get no special treatment, since the spec
-  limits what a reference sees, and each shell has its own. But `UID=1000` is called portable though
-  bash refuses it, and so is `DATA=${PWD}/data`, as `/data`, unless the caller passes PWD. The
-  alternative is a list of such names in a Dialect.
-- **How far can a line that spoils the file reach?** Only to the references below it, as under
-  "Other rules". A command inside a bad assignment, as in `A=1; unset B`, isn't followed, and nor is
-  a here-document. `blocked` is what the other lines say, even of a name that the bad line sets
-  again. The alternative is to give no values below such a line. Nothing is portable either way.
-- **Should a spelling keep a comment?** It doesn't: it replaces the whole statement, so a trailing
-  comment and `export` are lost. Docker allows neither, but a launcher that doesn't `set -a` needs
-  the `export`.
-- **Which value is the intended one?** A file doesn't say, and guessing could put the wrong password
-  in it. So each rival value gets its own spelling, and the caller chooses.
-- **Is a good line portable when a reader refuses the whole file over another line?** No, since that
-  reader gives it no value at all. It's listed as blocked instead.
-- **Is a disagreement about a line or a name?** A line. A name whose disputed line is overridden
-  later can still be portable, and the line is still pointed out, since references may see it.
-- **Does a line that clears a name give it a place in the order?** No, by rule 5. So `A`, `B=1`,
-  `A=2` gives B and then A, though python-dotenv's own dict has A first. A name that's set, cleared
-  and set again keeps its first place.
-- **Does a spelling have to mend the whole file?** No, just its statement, or a file with two faults
-  could get no advice. A later line can still set that name again, and a reader that refuses the
-  file over another line still does. But a spelling never makes a reader refuse it.
-
 ## Rules that must always hold
 1. If I'm told that a setting is portable, every one of my readers gives it that same value.
 2. Every line that my readers understand differently is pointed out, and no other.
@@ -34,8 +9,25 @@
 5. I get each name once, in the order that the file first sets it, with the last value that it's
    given.
 6. A line that can't be read is reported, and never guessed at or silently dropped.
+7. No setting is called portable, and no value is shown for a reader, on a guess about one of that
+   reader's listed names.
+8. Using a spelling never loses my comment, and only loses my `export` when one of my readers
+   doesn't allow it.
 
 ## Other rules
+- A file doesn't say which value is intended, so each rival value gets its own spelling, and the
+  caller chooses.
+- A good line isn't portable while a reader refuses the whole file over another. It's blocked.
+- A disagreement is about a line. A name whose disputed line is overridden later can still be
+  portable, and the line is still pointed out, since references may see it.
+- A line that clears a name doesn't give it a place in the order. So `A`, `B=1`, `A=2` gives B and
+  then A, though python-dotenv's own dict has A first. A name that's set, cleared and set again keeps
+  its first place.
+- A spelling mends just its statement. A later line can still set that name again, and a reader that
+  refuses the file over another line still does. But a spelling never makes a reader refuse it.
+- A line that spoils the file reaches only the references below it. A command inside a bad
+  assignment, as in `A=1; unset B`, isn't followed, and nor is a here-document. `blocked` is what the
+  other lines say, even of a name that the bad line sets again.
 - A reference prefers an earlier line to the caller's variable of that name. A reader that lets the
   environment override the file, as python-dotenv's `load_dotenv` does by default, isn't modeled.
 - A line that spoils the file may have set some names, so a reference to one of those is refused
@@ -45,15 +37,24 @@
   shell would carry on. A line that's continued outside its value, or an exported name with a
   quote, a backslash, a wildcard, a brace or a reference in it, is unsupported. So is an option to
   `export`, and an unquoted `{a,b}` or `{1..3}` after it, which bash expands and dash doesn't.
+- An assignment to a reserved name is blamed on the name even if its value is unsupported too, as in
+  `UID=$(id -u)`. A malformed line, such as `UID =1`, keeps its own reason.
+- Clearing a supplied name doesn't give it a value. A reference to one that a spoiling line may have
+  set is refused for that reason, with no advice to pass it.
 - A spelling is a plain value. It never has a reference in it, so one for a line that had a
   reference holds what that expanded to, which may come from the caller's variables.
 - A spelling ends in LF, even in a file whose lines end in CR LF.
+- A spelling's value is quoted if its `export` calls for that, as in `export A='{a,b}'`. If the
+  `export` makes the line too long for a reader, there's no spelling.
+- Where a dialect with trailing comments ignores the text after a closing quote, the first # there
+  starts one. If a rival's dialects start the comment at different places, the shortest is kept.
 - No spelling is offered for a line that some dialect takes as part of an earlier value, and none
-  uses a quote mark that an earlier line left open.
+  uses a quote mark that an earlier line left open, except in the comment that it keeps.
 - A spelling replaces the lines that its rival's dialects take as the statement. If another dialect's
   value went on past those, the rest stay in the file, so there's no spelling unless every dialect
   can read them by themselves.
-- No spelling is offered that might make a dialect refuse a reference to an unset name.
+- No spelling is offered that might make a dialect refuse a reference to an unset name, or to one
+  of its own names, as `A=` would above `B=${A:-$RANDOM}`.
 - A line that every dialect refuses is listed as unreadable, and isn't a disagreement.
 - Lines are counted by LF, from 1. A NUL is unsupported in every dialect, and so is a lone CR in one
   that ends lines there.

@@ -29,14 +29,16 @@ demo/main.stet is a longer example.
 | `disagreement.mend(text, rival)` | The text with that rival's spelling in place of its `statement`. It's none if there's no spelling, or if that statement is no longer at its line. A spelling can move the lines below it, so to use several, start with the last. |
 | `read(text, dialect, variables)` | One dialect's settings, in order. It fails at the first line that it can't read. |
 | `examine(text, dialect, variables)` | One dialect's reading, with its `settings()`, its `problems()` and the meaning of every line. |
-| `spell(name, value, dialects)` | An assignment that they all read as that value, or none. |
+| `spell(name, value, dialects)` | An assignment that they all read as that value, or none. It has no `export` and no comment. |
 
 `variables` is an optional Map, and is all that a reference sees besides earlier lines. References can double a value on every line, so pass `max_total_size` for a file that you don't trust.
+
+A rival's spelling keeps its statement's `export` if every dialect allows one. It also keeps a trailing comment, if all of that rival's dialects take it for one. So for the shell and python-dotenv, `export B=two words # note` becomes `export B='two words' # note`. Where a comment beside the value would change it for some dialect, as it does for docker, the spelling has it on a line above. If neither place is safe, there's no spelling.
 
 ## Dialects
 | Preset | The reader |
 |-|-|
-| `shell` | A POSIX shell that runs `set -a; . ./file`. It knows nothing of a shell's own variables, such as `PWD` or bash's read-only `UID` |
+| `shell` | A POSIX shell that runs `set -a; . ./file`. It has names of its own, which are listed below |
 | `docker` | `docker run --env-file`, and not Compose |
 | `python_dotenv` | `dotenv_values` in python-dotenv 1.2 |
 
@@ -63,12 +65,25 @@ fn main() {
 }
 ```
 
-Nothing is ever run or guessed at. A line whose effect can't be worked out, such as a shell's `$(date)`, `~/bin` or `${A%x}`, is reported as unsupported, and a reference to a name that it may have set gets no value. While a file has such a line, or one that makes a reader refuse it all, nothing in it is portable, and the settings that otherwise agree are listed as `blocked`.
+Nothing is ever run. A line whose effect can't be worked out, such as a shell's `$(date)`, `~/bin` or `${A%x}`, is reported as unsupported, and a reference to a name that it may have set gets no value. While a file has such a line, or one that makes a reader refuse it all, nothing in it is portable, and the settings that otherwise agree are listed as `blocked`. But a command inside a bad assignment, as in `A=1; unset B`, isn't followed, and nor is a here-document. So `blocked`, and the values that are shown for a spoiled file, are only what its other lines say.
+
+### A reader's own names
+A dialect can list two kinds of names, which are matched exactly. A name in both is reserved. Of the presets, only the shell has any.
+
+| List | What's unsupported | The shell's |
+|-|-|-|
+| `reserved_names` | A line that assigns one or refers to one, whatever you pass | UID, EUID, PPID, GROUPS, RANDOM, SRANDOM, SECONDS, EPOCHSECONDS, EPOCHREALTIME, LINENO, OPTIND, IFS, SHLVL, SHELLOPTS, BASHOPTS, BASHPID |
+| `supplied_names` | A reference to one, even with a default, unless an earlier line or your `variables` give it a value | PWD, PATH, HOSTNAME, SHELL, TERM, OSTYPE, HOSTTYPE, MACHTYPE |
+
+Such a line's reason is `reserved_name` or `supplied_name`, and `reason.is_unsupported()` covers those too. A reference inside a default that isn't used doesn't count, and nor does a line with no `=`, such as `export UID`.
+
+These lists are the limit: any other name, such as `BASH_VERSION`, is taken to be ordinary. A value that you pass is taken on trust, so pass the PWD that the shell will really have.
 
 ## What's proved
 These hold for any text, dialects and variables.
 - Every call finishes, and none panics, unless memory runs out or you give `compare` no dialects.
 - The values that a reading's lines set come to at most `max_total_size` bytes.
+- No spelling is offered for a name that one of the dialects reserves.
 - Every dialect numbers the lines alike. Reading can't reach the environment, or anything else outside.
 
 The rest take the parser's word for what each line says, so they stop short of the real programs.
@@ -79,6 +94,7 @@ The rest take the parser's word for what each line says, so they stop short of t
 - A line's meaning is worked out from its own statement, the earlier lines and your variables alone.
 - A reading has each name once, in the order that the file first sets it, with the last value that it was given. Its problems are just its refused lines. `read` never succeeds past one, and never blames a line that isn't one.
 - A spelling is only offered where every dialect starts a statement. The lines that it replaces are the whole statement for one of its rival's dialects, and reach no further for any of them.
+- If each of a rival's dialects finds a trailing comment, its spelling begins or ends with one of those.
 
 **Checked on every call:** a spelling is parsed in every dialect before it's offered. It's proved that none skips this check, and that one from `spell`, read by itself, sets just that value, whatever the variables are.
 
@@ -86,6 +102,8 @@ The rest take the parser's word for what each line says, so they stop short of t
 - That the parser follows a dialect's description, and that the presets match the real programs. test/real_readers.py compares them with dash, `bash --posix`, the docker client and python-dotenv, where those are installed, on generated files and on those files once mended. It compares values, refusals, the lines that python-dotenv skips, and the order, except for the shell. A file with an unsupported line isn't given to a reader, and is only checked for having one of the known hard forms. A shell may accept a spoiled file that has some other command in it.
 - That a spelling works among the file's other lines, and that `mend` puts it there and never over other lines. In the mended file, each dialect ends up with the chosen value unless a later line sets or clears that name, and none that could use the file refuses it. The statements outside the disputed value stay as they were, though their references see the new value.
 - That `TooLarge` only comes once the values pass the limit.
+- Where a comment starts and ends, whether it goes beside the value or above, and that a spelling keeps its `export`.
+- Which lines are refused for a reader's own name, and that no value rests on one.
 - The values that references expand to, and which names an unreadable line may have set.
 - The order of the portable settings and of the disagreements, and that a dialect is in only one rival.
 - That a spelling is found when a short one exists for the presets. The search tries the usual quotes and escapes, and may miss an odd one.
