@@ -1,5 +1,5 @@
 import envfiles { Dialect, Meaning, Problem, Setting, compare, examine, spell }
-import envfiles/dialects { References }
+import envfiles/dialects { LoneName, References }
 import envfiles/presets { docker, python_dotenv, shell }
 import ./helpers { Lines, Readers, dialects_of, file_of, shown, test_limit, variables }
 
@@ -87,6 +87,12 @@ test "a listed name spoils the file even for a reader that skips bad lines" {
   expect not examine(text, dialect).is_usable()
 }
 
+test "a listed name with no = inherits the caller's variable, like any other" {
+  dialect = Dialect { ..shell, lone_name: :inherits }
+  expect shown("UID\nPWD=/\nPWD\nA=$PWD", dialect, variables([("UID", "7")]))
+    == "UID=<7> PWD=</> A=</>"
+}
+
 test "reserving one name doesn't change how another is spelled" {
   expect spell("B", `'"`, [Dialect { ..python_dotenv, reserved_names: ["A"] }, shell])
     == `B="'\""` + "\n"
@@ -122,7 +128,11 @@ test "no value rests on a guess about a listed name, in any dialect" (
   text = file_of(lines)
   for base in dialects_of(readers) {
     reading = examine(text, Dialect { ..base, reserved_names: ["B"], supplied_names: ["A", "C"] })
-    unlisted = Dialect { ..base, reserved_names: [], supplied_names: [] }
+
+    // These variables stand for the reader's own values, and a lone name only inherits the
+    // caller's.
+    lone_name = if base.lone_name is :inherits { LoneName.ignored } else { base.lone_name }
+    unlisted = Dialect { ..base, lone_name, reserved_names: [], supplied_names: [] }
     real = examine(text, unlisted, variables([("A", "own"), ("B", "own"), ("C", "own")]))
     for index, meaning in reading.lines {
       if meaning is :sets(setting) { expect setting.name != "B" and meaning == real.lines[index] }

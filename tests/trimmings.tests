@@ -54,6 +54,10 @@ test "a comment is found right after a quote, and on a statement's last line" {
     == [some("export A='x #1y' #2\n"), some("export A='x #1\\\ny' #2\n")]
 }
 
+test "a # after an escaped space is part of the value, and the next starts the comment" {
+  expect spellings(`A=x\ #1 #2`, [shell, python_dotenv])[0] == "A='x #1' #2\n"
+}
+
 test "a name that inherits its value keeps its export and its comment" {
   inheriting = Dialect { ..python_dotenv, lone_name: :inherits }
   comparison = compare("export X # mine", [inheriting, shell], variables([("X", "1")]))
@@ -106,8 +110,11 @@ fn check_nothing_lost(prefix: Str, value: Str, note: Str, dialects: [Dialect]) {
     expect spelling.count("memo") == setting.value.count("memo") + (if is_comment { 1 } else { 0 })
 
     if is_above {
-      // A # that was drawn for the value can start a comment before the note.
-      expect above == note or (value.has('#') and rival.statement.ends_with(above))
+      // The comment starts at another # if one was drawn for the value, or if the value took in the
+      // note's.
+      has_other_start = value.has('#') or setting.value.contains("memo")
+      expect above == note
+        or (has_other_start and rival.statement.trim_end_chars("\r").ends_with(above))
 
       // A comment only moves if it has to.
       beside = "{assignment.trim_suffix("\n")} {above}\n"
