@@ -1,5 +1,11 @@
 # Notes
 
+## Open questions
+- In a rewrite, does "unquoted if it can be" count backslashes? It's taken not to, as for a plain
+  spelling, so the shell gets `A="hi ${B}"` and not `A=hi\ ${B}`.
+- Is a name that a line has cleared one that "isn't set"? It's taken to be empty, as it is in
+  reading, so a reference to it can be flattened. Passing it would change nothing.
+
 ## Rules that must always hold
 1. If I'm told that a setting is portable, every one of my readers gives it that same value.
 2. Every line that my readers understand differently is pointed out, and no other.
@@ -13,6 +19,10 @@
    reader's listed names.
 8. Using a spelling never loses my comment, and only loses my `export` when one of my readers
    doesn't allow it.
+9. With my variables, every target reads a rewritten text without a problem, and gets exactly the
+   source's settings, in the same order.
+10. A file that the source and targets already read cleanly and alike is rewritten byte for byte.
+11. A rewrite never loses a comment, and never flattens a reference without telling me.
 
 ## Other rules
 - A file doesn't say which value is intended, so each rival value gets its own spelling, and the
@@ -62,4 +72,19 @@
   `spelling` field has the exact text.
 - `max_total_size` counts the bytes of every value that a line sets, even one that a later line
   replaces. A line that's refused counts for nothing.
-- `compare` needs at least one dialect.
+- `compare` needs at least one dialect, and `rewrite` at least one target.
+- In a rewrite, `max_total_size` counts the source's values. What a target would have made of the
+  old text doesn't count.
+- A statement can stay even if it leaves a quote open for a target, as `A="x\\"` does for
+  python-dotenv. A later one that would close that quote can't stay, and is respelled without the
+  mark, or else is an obstacle. Nothing that's newly written leaves a quote open.
+- A statement that a target would run on into the next line can't stay, unless the whole file is
+  already read alike.
+- A flattened change names every reference that it lost, even one in a default that wasn't used.
+- A lone name that inherits, wasn't passed and can't stay is an obstacle of the second kind, even if
+  an earlier line sets that name.
+- An assignment whose value can be written, but not with its comment or its `export`, or not below
+  an open quote, is an obstacle of the fifth kind.
+- A statement that the source can't read has a name only if the source got as far as its `=`.
+- A change's old and new text include their line ends. A line that's commented out loses any final
+  CR.
