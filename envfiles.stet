@@ -1,15 +1,15 @@
 // Reads files of NAME=value lines by the rules of different programs, and finds the lines that they
-// understand differently. Start with `compare`, and the dialects in presets.stet.
+// understand differently. Start with `compare` or `rewrite`, and the dialects in presets.stet.
 
 pub module
 
 must not panic
 must terminate
 
-part reading, spelling, comparison, mending, report
+part reading, spelling, comparison, mending, rewriting, judging, report
 
 import system
-import ./dialects { Mark }
+import ./dialects { Mark, Quote }
 import ./internal/doubts { Doubts, Reach, reaches }
 import ./internal/expansion { Scope, expand }
 import ./internal/reasons

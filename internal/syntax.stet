@@ -91,6 +91,14 @@ pub fn parse(text: Str, dialect: Dialect) -> File {
   File { lines, open_quotes: scanner.open_quotes, trimmings: scanner.trimmings }
 }
 
+// Says whether these lines would end a quote that an earlier line has left open.
+pub fn would_close(text: Str, quote: Quote) -> Bool {
+  chars = "\n{text}".char_list()
+  dialect = Dialect { name: "any" }  // Only the quote's own rules say where it ends.
+  var scanner = Scanner { chars, dialect }
+  scanner.find_closing(quote, 1) is not none
+}
+
 // A bad assignment may hold others, as "export A=1 B=2" does. Any other bad statement may be a
 // command, such as one that reads another file.
 fn reach_of(source: [Char], assigned: Text?) -> Reach {

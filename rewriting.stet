@@ -1,0 +1,142 @@
+// Rewrites a whole file, so that other dialects get the settings that one of them finds in it.
+
+part of envfiles
+
+pub type Rewrite =
+  | done(Text, List<Change>)    // The new text, and how it differs from the old, in line order.
+  | obstructed(List<Obstacle>)  // Every statement that stands in the way, in line order.
+
+// `line` is the statement's first in the old text. Both texts include their line ends.
+pub data Change { line: Int, name: Text?, kind: ChangeKind, old_text: Text, new_text: Text }
+
+pub type ChangeKind =
+  | trimmed  // A blank line became an empty one, or a comment lost what was around it.
+  | commented_out
+
+// `line` is the statement's first.
+pub data Obstacle { line: Int, name: Text?, reason: ObstacleReason }
+
+// A statement gets the first of these that applies.
+pub type ObstacleReason =
+  | unreadable(Reason)  // The source can't read it.
+  | no_safe_form
+
+// Returns a text in which every target finds the source's settings, given these variables.
+// `max_total_size` is as for `examine`, and applies to the source's reading.
+pub fn rewrite(
+  text: Str,
+  source: Dialect,
+  targets: [Dialect],
+  variables: Variables = Map(),
+  max_total_size: Size = system.default_decode_limit,
+) -> Rewrite fails TooLarge {
+  require not targets.is_empty()
+
+  reading = examine(text, source, variables, max_total_size)
+
+  // A target may split such a file into other statements, so it has to be judged as a whole.
+  if is_read_alike(text, reading, targets, variables) { return :done(text, []) }
+  rewrite_statements(statements_of(text, reading), targets, variables)
+}
+
+// Says whether the source can read every line, and each has the same effect for every target.
+fn is_read_alike(text: Str, reading: Reading, targets: [Dialect], variables: Variables) -> Bool {
+  if not reading.problems().is_empty() { return false }
+
+  // A target mustn't expand, without limit, what the source takes for plain text.
+  room = reading.lines.sum(meaning => room_for(meaning))
+  targets.all(target => {
+    other = examine(text, target, variables, room) catch _ { return false }
+    for index, meaning in other.lines {
+      if not has_same_effect(meaning, reading.lines[index]) { return false }
+    }
+
+    true
+  })
+}
+
+fn room_for(meaning: Meaning) -> Size {
+  if meaning is :sets(setting) { setting.value.size } else { 0 }
+}
+
+// One statement, as the source reads it.
+data Statement {
+  line: Int,
+  // This has its line end. Only the last statement has none.
+  text: Text,
+  is_last: Bool,
+  parsed: syntax.Line,
+  meaning: Meaning,
+  is_exported: Bool,
+}
+
+fn statements_of(text: Str, reading: Reading) -> List<Statement> {
+  file = syntax.parse(text, reading.dialect)
+  sources = text.split('\n').list()
+  var statements = List<Statement>()
+  for start, meaning in reading.lines {
+    if meaning is :continues(_) { continue }
+    var end = start + 1
+    while reading.lines.get(end) is some(:continues(_)) { end += 1 }
+    is_last = end == sources.size
+    statements.push(Statement {
+      line: start + 1,
+      text: sources[start..end].join("\n") + if is_last { "" } else { "\n" },
+      is_last,
+      parsed: file.lines[start],
+      meaning,
+      is_exported: file.trimmings.exports.has(start),
+    })
+  }
+
+  statements
+}
+
+fn Statement.name(self) -> Text? {
+  match @parsed {
+    :assignment(name, _) | :lone_name(name) => name
+    :bad(_, :names(names)) => try names.first()
+    :bad(_, :any_name) | :blank | :continues(_) => none
+  }
+}
+
+fn rewrite_statements(
+  statements: [Statement],
+  targets: [Dialect],
+  variables: Variables,
+) -> Rewrite {
+  var text = "", changes = List<Change>(), obstacles = List<Obstacle>()
+  var values = Map<Text, Text?>(), open_quotes = List<Quote>()
+  unknown = Doubts()
+  for statement in statements {
+    line = statement.line
+    scope = Scope { earlier: values, variables, doubts: unknown }
+    place = Place { targets, scope, open_quotes, is_top: line == 1 }
+    match place.judge(statement) {
+      :stays(left_open) => {
+        text.add(statement.text)
+        for quote in left_open { open_quotes.push_unique(quote) }
+      }
+      :becomes(new_text, kind) => {
+        text.add(new_text)
+        changes.push(Change {
+          line,
+          name: statement.name(),
+          kind,
+          old_text: statement.text,
+          new_text,
+        })
+      }
+      :obstructs(reason) => obstacles.push(Obstacle { line, name: statement.name(), reason })
+    }
+
+    // An obstacle has its effect too, so that it causes no others.
+    match statement.meaning {
+      :sets(setting) => values[setting.name] = some(setting.value)
+      :clears(name) => values[name] = none
+      :nothing | :continues(_) | :refused(_) => {}
+    }
+  }
+
+  if obstacles.is_empty() { :done(text, changes) } else { :obstructed(obstacles) }
+}
