@@ -9,9 +9,10 @@ must terminate
 part reading, spelling, comparison, mending, rewriting, judging, report
 
 import system
-import ./dialects { Mark, Quote }
+import ./dialects { Mark, Quote, References }
 import ./internal/doubts { Doubts, Reach, reaches }
 import ./internal/expansion { Scope, expand }
+import ./internal/pieces { Piece }
 import ./internal/reasons
 import ./internal/shields { find_shields }
 import ./internal/syntax

@@ -4,6 +4,7 @@ part of envfiles
 
 // All that the new text so far passes on to the next statement, so that it needn't be read again.
 data Place {
+  source: read Dialect,
   targets: [Dialect],
   // Each earlier statement has the source's effect for every target, so one scope serves them all.
   scope: Scope,
@@ -24,7 +25,83 @@ fn Place.judge(self, statement: Statement) -> Verdict {
     return :stays(left_open)
   }
 
-  if meaning is :nothing { @make_inert(statement) } else { :obstructs(:no_safe_form) }
+  match (statement.parsed, meaning) {
+    (:assignment(_, pieces), :sets(setting)) => @respell(statement, setting, pieces)
+    (:lone_name(name), :sets(setting)) => @respell(statement, setting, [:braced(name)])
+
+    // Any assignment would set this name, and the source doesn't.
+    (:lone_name(name), :nothing) if @source.lone_name is :inherits => :obstructs(:unset_name(name))
+    (_, :nothing) => @make_inert(statement)
+    else => :obstructs(:no_safe_form)
+  }
+}
+
+fn Place.respell(self, statement: Statement, setting: Setting, pieces: [Piece]) -> Verdict {
+  keeps_export = statement.is_exported and @targets.all(target => target.allows_export)
+  prefix = if keeps_export { "export " } else { "" }
+  open_marks = @open_quotes.map(quote => quote.mark)
+  names = names_in(pieces)
+  if not names.is_empty() {
+    if first_unset_name(pieces, @source, @scope) is some(name) {
+      return :obstructs(:unset_name(name))
+    }
+  }
+
+  assignment = spell_avoiding(open_marks, prefix, setting.name, setting.value, @targets)
+    else return :obstructs(why_unspelled(setting, @targets))
+
+  @finish(assignment, statement, if names.is_empty() { :respelled } else { :flattened(names) })
+}
+
+// Puts the statement's comment, if it has one, after its new assignment or else on a line above.
+fn Place.finish(self, assignment: Str, statement: Statement, take kind: ChangeKind) -> Verdict {
+  comment = statement.comment else return :becomes(assignment, kind)
+  beside = "{assignment.trim_suffix("\n")} {comment}\n"
+  if @can_write(beside, statement.meaning) { return :becomes(beside, kind) }
+  above = "{comment}\n{assignment}"
+  if @can_write(above, statement.meaning) {
+    :becomes(above, kind)
+  } else {
+    :obstructs(:no_safe_form)
+  }
+}
+
+// Returns the names that a value refers to, each once, in order.
+fn names_in(pieces: [Piece]) -> List<Text> {
+  var names = Set<Text>()
+  for piece in pieces {
+    if piece.reference() is some(name) { names.add(name) }
+  }
+
+  names.keys()
+}
+
+// Returns the name that the source would stop at, if it refused those that aren't set.
+fn first_unset_name(pieces: [Piece], source: Dialect, scope: Scope) -> Text? {
+  strict = Dialect { ..source, references: References { ..source.references, unset: :refused } }
+  _ = expand(pieces, strict, scope, room: 0) catch reason {
+    if reason is :unset_reference(name) { return name }
+  }
+
+  none
+}
+
+fn why_unspelled(setting: Setting, targets: [Dialect]) -> ObstacleReason {
+  var lacking = List<Text>()
+  for index, target in targets {
+    if spell(setting.name, setting.value, targets[index..index + 1]) is none {
+      lacking.push(target.name)
+    }
+  }
+
+  if not lacking.is_empty() { return :no_spelling(lacking) }
+
+  // If there's a spelling, then its export or an open quote was in the way.
+  if spell(setting.name, setting.value, targets) is none {
+    :no_shared_spelling
+  } else {
+    :no_safe_form
+  }
 }
 
 // Turns a line that sets nothing into an empty line or a comment.

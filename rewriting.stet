@@ -10,6 +10,9 @@ pub type Rewrite =
 pub data Change { line: Int, name: Text?, kind: ChangeKind, old_text: Text, new_text: Text }
 
 pub type ChangeKind =
+  | respelled
+  // It's now a plain value. These are the names that it referred to, each once, in order.
+  | flattened(List<Text>)
   | trimmed  // A blank line became an empty one, or a comment lost what was around it.
   | commented_out
 
@@ -19,6 +22,9 @@ pub data Obstacle { line: Int, name: Text?, reason: ObstacleReason }
 // A statement gets the first of these that applies.
 pub type ObstacleReason =
   | unreadable(Reason)  // The source can't read it.
+  | unset_name(Text)  // It would have to be flattened, and refers to this name, which isn't set.
+  | no_spelling(List<Text>)  // These targets have no spelling for its name and value, even alone.
+  | no_shared_spelling  // Each target has a spelling, but none suits them all.
   | no_safe_form
 
 // Returns a text in which every target finds the source's settings, given these variables.
@@ -36,7 +42,7 @@ pub fn rewrite(
 
   // A target may split such a file into other statements, so it has to be judged as a whole.
   if is_read_alike(text, reading, targets, variables) { return :done(text, []) }
-  rewrite_statements(statements_of(text, reading), targets, variables)
+  rewrite_statements(statements_of(text, reading), source, targets, variables)
 }
 
 // Says whether the source can read every line, and each has the same effect for every target.
@@ -68,6 +74,7 @@ data Statement {
   parsed: syntax.Line,
   meaning: Meaning,
   is_exported: Bool,
+  comment: Text?,
 }
 
 fn statements_of(text: Str, reading: Reading) -> List<Statement> {
@@ -86,6 +93,7 @@ fn statements_of(text: Str, reading: Reading) -> List<Statement> {
       parsed: file.lines[start],
       meaning,
       is_exported: file.trimmings.exports.has(start),
+      comment: file.trimmings.comments.get(end - 1),
     })
   }
 
@@ -102,6 +110,7 @@ fn Statement.name(self) -> Text? {
 
 fn rewrite_statements(
   statements: [Statement],
+  source: Dialect,
   targets: [Dialect],
   variables: Variables,
 ) -> Rewrite {
@@ -111,7 +120,7 @@ fn rewrite_statements(
   for statement in statements {
     line = statement.line
     scope = Scope { earlier: values, variables, doubts: unknown }
-    place = Place { targets, scope, open_quotes, is_top: line == 1 }
+    place = Place { source, targets, scope, open_quotes, is_top: line == 1 }
     match place.judge(statement) {
       :stays(left_open) => {
         text.add(statement.text)

@@ -1,7 +1,7 @@
-import envfiles { Change, Dialect, Obstacle, TooLarge, Variables, compare, rewrite }
+import envfiles { Change, ChangeKind, Dialect, Obstacle, TooLarge, Variables, compare, rewrite }
 import envfiles/dialects { Quote, Style }
 import envfiles/presets { docker, python_dotenv, shell }
-import ./helpers { test_limit }
+import ./helpers { test_limit, variables }
 
 const all_three: List<Dialect> = [shell, docker, python_dotenv]
 
@@ -21,6 +21,16 @@ fn outcome(
 
 fn rewritten(text: Str, source: Dialect, targets: [Dialect], given: Variables = Map()) -> Text? {
   (try outcome(text, source, targets, given)).0
+}
+
+// Returns the line and the kind of each change.
+fn kinds(
+  text: Str,
+  source: Dialect,
+  targets: [Dialect],
+  given: Variables = Map(),
+) -> List<(Int, ChangeKind)>? {
+  (try outcome(text, source, targets, given)).1.map(change => (change.line, change.kind))
 }
 
 fn obstacles(
@@ -118,4 +128,127 @@ test "a statement that leaves a quote open stays, and nothing below may close it
   quote = Quote { mark: :double, style: Style { escapes_anything: true }, is_multiline: true }
   lenient = Dialect { name: "lenient", quotes: [quote], unclosed_quote: :literal }
   expect rewritten(file([`A="x`, `B=5\"`, "\r"]), docker, [lenient]) == file([`A="x`, `B=5\"`, ""])
+}
+
+const shop = """
+  # Shop
+  export APP="My Shop" # name
+  PASS='p$w'
+  CACHE=$HOME/.cache # dir
+  URL="db://$PASS@h/x?a=1&b=2"
+
+  """
+
+fn home() -> Variables { variables([("HOME", "/home/shop")]) }
+
+test "for docker, comments go above and references are flattened" {
+  expect rewritten(shop, shell, [docker], home()) == file([
+    "# Shop",
+    "# name",
+    "APP=My Shop",
+    "PASS=p$w",
+    "# dir",
+    "CACHE=/home/shop/.cache",
+    "URL=db://p$w@h/x?a=1&b=2",
+  ])
+  expect kinds(shop, shell, [docker], home())
+    == [(2, :respelled), (3, :respelled), (4, :flattened(["HOME"])), (5, :flattened(["PASS"]))]
+  expect obstacles(shop, shell, [docker])
+    == [Obstacle { line: 4, name: "CACHE", reason: :unset_name("HOME") }]
+}
+
+test "a value that needs quotes can't be shared with docker" {
+  expect obstacles(shop, shell, all_three, home()) == [
+    Obstacle { line: 2, name: "APP", reason: :no_shared_spelling },
+    Obstacle { line: 3, name: "PASS", reason: :no_shared_spelling },
+    Obstacle { line: 5, name: "URL", reason: :no_shared_spelling },
+  ]
+}
+
+test "every obstacle is given, in line order" {
+  text = file(["UID=1000", `KEY="a`, `b"`, "A", "B C", `DATA=${PWD}/data`, "OK=1"])
+  expect obstacles(text, python_dotenv, [shell, docker]) == [
+    Obstacle { line: 1, name: "UID", reason: :no_spelling(["shell"]) },
+    Obstacle { line: 2, name: "KEY", reason: :no_spelling(["docker"]) },
+    Obstacle { line: 4, name: "A", reason: :no_safe_form },
+    Obstacle { line: 5, name: none, reason: :unreadable(:bad_name) },
+    Obstacle { line: 6, name: "DATA", reason: :unset_name("PWD") },
+  ]
+}
+
+test "a line that stays keeps its CR LF, and a new one ends in LF" {
+  expect rewritten("# top\r\nDEBUG = false\r\n\r\nPORT=80 # web\r\n", python_dotenv, [shell])
+    == "# top\r\nDEBUG=false\n\nPORT=80 # web\r\n"
+}
+
+test "a change has its statement's first line in the old text, and all of its lines" {
+  old_text = "export B=\"x\\\ny\" # two"
+  (text, changes) = outcome("A=1 # one\n{old_text}", shell, [docker]) else panic("it has a text")
+  expect text == "# one\nA=1\n# two\nB=xy\n"
+  expect changes[1]
+    == Change { line: 2, name: "B", kind: :respelled, old_text, new_text: "# two\nB=xy\n" }
+}
+
+test "a respelled assignment keeps its export and its comment" {
+  expect rewritten("export B=two words # note\r\n", python_dotenv, [shell, python_dotenv])
+    == "export B='two words' # note\n"
+  expect rewritten("A= #x\n", shell, [python_dotenv]) == "#x\nA=\n"
+}
+
+test "there's no safe form if the comment or the export has no place" {
+  expected = [Obstacle { line: 1, name: "A", reason: :no_safe_form }]
+  expect obstacles("A=1 # a\rB=2\n", shell, [python_dotenv]) == expected
+  expect obstacles("export A=a b\n", python_dotenv, [Dialect { ..shell, max_line_size: 8 }])
+    == expected
+}
+
+test "only a reference that's used, and has no default, needs its name to be set" {
+  expect obstacles(file(["A=1", `B=$A${C:-d}${A:-$D}${E:-$F}$G`]), shell, [docker])
+    == [Obstacle { line: 2, name: "B", reason: :unset_name("F") }]
+
+  text = file(["A=1", `B=${C:-d}${A:-$D}$A`])
+  expect rewritten(text, shell, [docker]) == file(["A=1", "B=d11"])
+  expect kinds(text, shell, [docker]) == [(2, :flattened(["C", "A", "D"]))]
+}
+
+test "a name that has been cleared is empty, and can be flattened" {
+  clearing = Dialect { ..docker, lone_name: :clears }
+  expect rewritten(file(["A", `B=${A}/x`]), python_dotenv, [clearing]) == file(["A", "B=/x"])
+}
+
+test "a lone name that inherits is a reference, whether or not it was passed" {
+  given = variables([("TOKEN", "s3cret")])
+  expect rewritten("TOKEN\n", docker, all_three, given) == "TOKEN=s3cret\n"
+  expect kinds("TOKEN\n", docker, all_three, given) == [(1, :flattened(["TOKEN"]))]
+  expect obstacles(file([each("#", "TOKEN=1"), "TOKEN"]), docker, [shell])
+    == [Obstacle { line: 2, name: "TOKEN", reason: :unset_name("TOKEN") }]
+  expect rewritten("TOKEN\n\r\n", docker, [Dialect { ..shell, lone_name: :ignored }]) == "TOKEN\n\n"
+}
+
+test "an obstacle counts even if it's overridden, and causes no others" {
+  text = file([`A=${U}/a`, `B=${A}`, "A=1", "UID=2", `C=${UID}`, `D="x\\`, `"`, `E=x"y`])
+  expect obstacles(text, python_dotenv, [docker, Dialect { ..docker, reserved_names: ["UID"] }])
+      .map(obstacle => obstacle.line)
+    == [1, 4, 6]
+}
+
+test "below an open quote, a statement is respelled without its mark" {
+  open = `A="x\\"`
+  expect rewritten(file([open, `B="a b"`]), shell, [shell, python_dotenv])
+    == file([open, "B='a b'"])
+  expect obstacles(file([open, `B="it's"`]), shell, [shell, python_dotenv])
+    == [Obstacle { line: 2, name: "B", reason: :no_safe_form }]
+}
+
+test "a statement that a target would run on can only stay at the end" {
+  ignoring = Dialect { ..python_dotenv, after_quote: :ignored }
+  expect rewritten(file([`A="x"\`, "B=1"]), ignoring, [shell]) == file(["A=x", "B=1"])
+  expect rewritten("A=x\\\nB=y\\", docker, [shell]) == "A='x\\'\nB=y\\"
+}
+
+test "the size limit doesn't count what a target would make of the old text" {
+  expect rewrite(`A="abc"`, shell, [docker], max_total_size: 3) is :done("A=abc\n", _)
+
+  // The shell would double this value a hundred times.
+  expect rewrite("A=x\n" + "A=$A$A\n".repeat(100), docker, [shell]) is :done(_, _)
 }
