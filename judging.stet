@@ -42,6 +42,10 @@ fn Place.respell(self, statement: Statement, setting: Setting, pieces: [Piece]) 
   open_marks = @open_quotes.map(quote => quote.mark)
   names = names_in(pieces)
   if not names.is_empty() {
+    if @spell_with_references(prefix, setting, pieces) is some(kept) {
+      return @finish(kept, statement, :respelled)
+    }
+
     if first_unset_name(pieces, @source, @scope) is some(name) {
       return :obstructs(:unset_name(name))
     }
@@ -51,6 +55,24 @@ fn Place.respell(self, statement: Statement, setting: Setting, pieces: [Piece]) 
     else return :obstructs(why_unspelled(setting, @targets))
 
   @finish(assignment, statement, if names.is_empty() { :respelled } else { :flattened(names) })
+}
+
+// Returns an assignment that has all of the value's references, if every target gets the value.
+fn Place.spell_with_references(self, prefix: Str, setting: Setting, pieces: [Piece]) -> Text? {
+  name = setting.name
+  meaning = Meaning.sets(setting)
+  bare = "{prefix}{name}={written(name, pieces, "", :never, @targets)}\n"
+  if @can_write(bare, meaning) { return bare }
+
+  // Quotes are easier to read than an unquoted value with backslashes in it.
+  for mark in [`"`, "", "'", "`"] {
+    for escaping in Escaping.all {
+      line = "{prefix}{name}={mark}{written(name, pieces, mark, escaping, @targets)}{mark}\n"
+      if @can_write(line, meaning) { return line }
+    }
+  }
+
+  none
 }
 
 // Puts the statement's comment, if it has one, after its new assignment or else on a line above.

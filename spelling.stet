@@ -29,9 +29,10 @@ fn spell_avoiding(
     every dialect in dialects { reads_back(line, name, value, dialect) }
   }
 
+  pieces = [Piece.literal(value)]
   for escaping in Escaping.all {
     for mark in ["", "'", `"`, "`"] {
-      line = "{prefix}{name}={mark}{escaped(name, value, mark, escaping, dialects)}{mark}\n"
+      line = "{prefix}{name}={mark}{written(name, pieces, mark, escaping, dialects)}{mark}\n"
       if is_acceptable(line, open_marks, name, value, dialects) { return line }
     }
   }
@@ -110,11 +111,19 @@ fn reads_back(text: Str, name: Str, value: Str, dialect: Dialect, comment_lines:
     and lines[lines.size - 1] is :blank
 }
 
-fn escaped(name: Str, value: Str, mark: Str, escaping: Escaping, dialects: [Dialect]) -> Text {
-  if escaping is :never { return value }
+// Returns a way to write a value inside `mark`. Its references are always in braces.
+fn written(name: Str, pieces: [Piece], mark: Str, escaping: Escaping, dialects: [Dialect]) -> Text {
   var forms = Map<Char, Text>(), text = ""
-  for c in value.chars {
-    text.add(forms.get_or_insert_by(c, () => form_of(name, c, mark, escaping, dialects)))
+  for piece in pieces {
+    match piece {
+      :literal(part) if escaping is :never => text.add(part)
+      :literal(part) => for c in part.chars {
+        text.add(forms.get_or_insert_by(c, () => form_of(name, c, mark, escaping, dialects)))
+      }
+      :bare(referred) | :braced(referred) => text.add("$\{{referred}\}")
+      :open_default(referred) => text.add("$\{{referred}:-")
+      :close_default => text.add("\}")
+    }
   }
 
   text

@@ -252,3 +252,65 @@ test "the size limit doesn't count what a target would make of the old text" {
   // The shell would double this value a hundred times.
   expect rewrite("A=x\n" + "A=$A$A\n".repeat(100), docker, [shell]) is :done(_, _)
 }
+
+test "references are kept, whether or not their names were passed" {
+  given = each(home(), variables([]))
+  targets = [shell, python_dotenv]
+  text = file([
+    "# Shop",
+    `export APP="My Shop" # name`,
+    "PASS='p$w'",
+    `CACHE=${HOME}/.cache # dir`,
+    `URL="db://${PASS}@h/x?a=1&b=2"`,
+  ])
+  expect rewritten(shop, shell, targets, given) == text
+  expect kinds(shop, shell, targets, given) == [(4, :respelled), (5, :respelled)]
+  expect rewrite(text, shell, targets, given) == :done(text, [])
+}
+
+test "a lone name becomes a reference to itself" {
+  text = file(["MSG=50% off # sale", "TOKEN"])
+  targets = [shell, python_dotenv]
+  given = variables([("TOKEN", "s3cret")])
+  expect rewritten(text, docker, targets, given) == file(["MSG='50% off # sale'", `TOKEN=${TOKEN}`])
+  expect obstacles(text, docker, targets)
+    == [Obstacle { line: 2, name: "TOKEN", reason: :unset_name("TOKEN") }]
+
+  // Here the reference would see the earlier line, and the lone name doesn't.
+  expect rewritten("TOKEN=1\nTOKEN\n", docker, targets, given) == "TOKEN=1\nTOKEN=s3cret\n"
+}
+
+test "a value is flattened if a target would treat its default differently" {
+  text = file(["A=", `B=${A:-x}`, `C="${Z:-d} $B"`, "export C"])
+  targets = [shell, python_dotenv]
+  expect rewritten(text, shell, targets) == file(["A=", "B=x", `C="${Z:-d} ${B}"`, "# export C"])
+  expect kinds(text, shell, targets)
+    == [(2, :flattened(["A"])), (3, :respelled), (4, :commented_out)]
+}
+
+test "a value with references is unquoted if it can be, and next in double quotes" {
+  expect rewritten(`A="$U b"`, shell, [python_dotenv]) == file([`A=${U} b`])
+  expect rewritten(`A=${U} b`, python_dotenv, [shell]) == file([`A="${U} b"`])
+  expect rewritten(`A=${U}$5 "b"`, python_dotenv, [shell]) == file([`A="${U}\$5 \"b\""`])
+  expect rewritten(`A=' "'$U`, shell, [python_dotenv]) == file([`A=" \"${U}"`])
+  expect rewritten(`A = ${U:-${V:-x}}`, Dialect { ..shell, spaces: :trimmed }, [shell])
+    == file([`A=${U:-${V:-x}}`])
+
+  // A double quote would close the one that's open.
+  open = `A="x\\"`
+  expect rewritten(file([open, `B=" $U"`]), shell, [python_dotenv]) == file([open, `B=' ${U}'`])
+}
+
+test "a reference to a target's own name is only kept once that has a value" {
+  text = file([`A = ${PWD}/a`])
+  given = variables([("PWD", "/srv"), ("RANDOM", "4")])
+  expect rewritten(text, python_dotenv, [shell], given) == file([`A=${PWD}/a`])
+  expect obstacles(text, python_dotenv, [shell])
+    == [Obstacle { line: 1, name: "A", reason: :unset_name("PWD") }]
+  expect kinds(`A=${RANDOM}`, python_dotenv, [shell], given) == [(1, :flattened(["RANDOM"]))]
+}
+
+test "a name isn't blamed if it's only the comment that has no place" {
+  expect obstacles("A=$U # a\rb\n", shell, [python_dotenv])
+    == [Obstacle { line: 1, name: "A", reason: :no_safe_form }]
+}
