@@ -1,4 +1,4 @@
-// A comparison, written out for a person.
+// A comparison or a rewrite, written out for a person.
 
 part of envfiles
 
@@ -64,5 +64,48 @@ fn names_of(settings: [Setting]) -> Text {
     "(none)"
   } else {
     settings.map(setting => visible(setting.name)).join(", ")
+  }
+}
+
+// Lists the changes or the obstacles, one on each line. It has no values, so it can go in a log.
+pub fn Rewrite.report(self) -> Text {
+  match self {
+    :done(_, []) => "no changes"
+    :done(_, changes) =>
+      changes.map(change => entry(change.line, change.name, "{change.kind}")).join("\n")
+    :obstructed(obstacles) =>
+      obstacles.map(obstacle => entry(obstacle.line, obstacle.name, "{obstacle.reason}")).join("\n")
+  }
+}
+
+fn entry(line: Int, name: Text?, reason: Str) -> Text {
+  if name is some(known) {
+    "line {line}, {visible(known)}: {reason}"
+  } else {
+    "line {line}: {reason}"
+  }
+}
+
+pub ChangeKind is Shown {
+  fn text(self) -> Text {
+    match self {
+      :respelled => "respelled"
+      :flattened(names) => "flattened, so it no longer refers to {visible(names.join(", "))}"
+      :trimmed => "trimmed"
+      :commented_out => "commented out"
+    }
+  }
+}
+
+pub ObstacleReason is Shown {
+  fn text(self) -> Text {
+    match self {
+      :unreadable(reason) => "the source can't read it: {reason}"
+      :unset_name(name) =>
+        "it would have to be flattened, but {visible(name)} isn't set, so pass it as a variable"
+      :no_spelling(targets) => "no spelling was found for {targets.join(", ")}"
+      :no_shared_spelling => "no spelling suits every target, but a file for each would serve"
+      :no_safe_form => "it can't stay, and has no other safe form"
+    }
   }
 }

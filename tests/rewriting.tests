@@ -314,3 +314,35 @@ test "a name isn't blamed if it's only the comment that has no place" {
   expect obstacles("A=$U # a\rb\n", shell, [python_dotenv])
     == [Obstacle { line: 1, name: "A", reason: :no_safe_form }]
 }
+
+test "a report of changes has no values" {
+  report = rewrite(shop, shell, [docker], home(), test_limit).report()
+  expect not report.contains("p$w") and not report.contains("/home/shop")
+  expect report == """
+    line 2, APP: respelled
+    line 3, PASS: respelled
+    line 4, CACHE: flattened, so it no longer refers to HOME
+    line 5, URL: flattened, so it no longer refers to PASS
+    """
+  expect rewrite("\r\nexport # secret\n", python_dotenv, [shell]).report()
+    == "line 1: trimmed\nline 2: commented out"
+  expect rewrite("A=1\n", shell, [docker]).report() == "no changes"
+}
+
+test "a report of obstacles says what to do, and has no values" {
+  text = file(["my secret", `A=${PWD}`, `UID="a\nsecret"`, "B=my secret", "C"])
+  expect rewrite(text, python_dotenv, [shell, docker]).report() == """
+    line 1: the source can't read it: the line doesn't start with a valid name and =
+    line 2, A: it would have to be flattened, but PWD isn't set, so pass it as a variable
+    line 3, UID: no spelling was found for shell, docker
+    line 4, B: no spelling suits every target, but a file for each would serve
+    line 5, C: it can't stay, and has no other safe form
+    """
+}
+
+test "a report shows the characters in a name that can't be seen" {
+  given = variables([("A\x1b", "1")])
+  expect rewrite("A\x1b\n", docker, [python_dotenv, docker], given).report()
+    == "line 1, A<U+001B>: flattened, so it no longer refers to A<U+001B>"
+  expect rewrite("A\x1b\n", docker, [shell]).report().count("A<U+001B>") == 2
+}
