@@ -1,6 +1,6 @@
 #!/usr/bin/env python3
 """Compares each preset with the program that it describes, on generated files, and on those files
-with each suggested spelling in place.
+with each suggested spelling in place or once rewritten.
 
 Usage: real_readers.py [COUNT [SEED]]. A reader that isn't installed is left out.
 """
@@ -225,11 +225,14 @@ def main():
         request = json.dumps({"files": files, "variables": VARIABLES}).encode()
         output = subprocess.run([driver], input=request, stdout=subprocess.PIPE, check=True).stdout
         rows = [json.loads(line) for line in output.splitlines()]
+        rewritten = [row for row in rows if row["is_rewritten"]]
+        rows = [row for row in rows if not row["is_rewritten"]]
+        assert len(rewritten) > len(files) / 5, "hardly any files were rewritten"
         assert [row["text"] for row in rows[:len(files)]] == files
         assert len(rows) > len(files) * 1.2, "hardly any spellings were suggested"
 
-        # Every third mended file is enough to keep a run well under a minute.
-        rows = rows[:len(files)] + rows[len(files)::3]
+        # Every third mended or rewritten file is enough to keep a run well under a minute.
+        rows = rows[:len(files)] + rows[len(files)::3] + rewritten[::3]
 
         for reader in READERS:
             if not reader.is_installed:

@@ -1,5 +1,5 @@
 // Lets test/real_readers.py call the package. It reads a Request as JSON, and prints a Row for each
-// of its files, and then for each file that a spelling would turn one into.
+// of its files, and then for each file that a spelling or a rewrite would turn one into.
 
 import envfiles
 import io
@@ -17,7 +17,7 @@ data Answer is Json {
 }
 
 // What each preset makes of a file.
-data Row is Json { text: Text, answers: List<Answer> }
+data Row is Json { text: Text, is_rewritten: Bool, answers: List<Answer> }
 
 fn answer(reading: envfiles.Reading) -> Answer {
   Answer {
@@ -34,6 +34,23 @@ fn mendings(text: Str, dialects: [envfiles.Dialect], variables: envfiles.Variabl
   )
 }
 
+fn rewrites(text: Str, sources: [envfiles.Dialect], variables: envfiles.Variables) -> List<Text> {
+  groups: List<List<envfiles.Dialect>> = [
+    [presets.shell],
+    [presets.docker],
+    [presets.shell, presets.python_dotenv],
+  ]
+  var texts = List<Text>()
+  for source in sources {
+    for targets in groups {
+      :done(new_text, changes) = envfiles.rewrite(text, source, targets, variables) else continue
+      if not changes.is_empty() { texts.push(new_text) }
+    }
+  }
+
+  texts
+}
+
 fn main() {
   request = json.decode<Request>(io.read_stdin())
   dialects = [presets.shell, presets.docker, presets.python_dotenv]
@@ -45,8 +62,10 @@ fn main() {
     mended.extend(mendings(text, [presets.shell, presets.python_dotenv], request.variables))
   }
 
-  for text in request.files + mended.keys() {
+  others = request.files + mended.keys()
+  rewritten = Set.of(request.files.flat_map(text => rewrites(text, dialects, request.variables)))
+  for index, text in others + rewritten.keys() {
     answers = dialects.map(dialect => answer(envfiles.examine(text, dialect, request.variables)))
-    Console.print(json.encode(Row { text, answers }))
+    Console.print(json.encode(Row { text, is_rewritten: index >= others.size, answers }))
   }
 }
