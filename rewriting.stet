@@ -27,6 +27,15 @@ pub type ObstacleReason =
   | no_shared_spelling  // Each target has a spelling, but none suits them all.
   | no_safe_form
 
+// A target didn't read the new text as it should. Only a fault in this package can cause that.
+pub data FailedCheck {}
+
+pub FailedCheck is Shown {
+  fn text(self) -> Text {
+    "the new text didn't read back, which is a fault in envfiles"
+  }
+}
+
 // Returns a text in which every target finds the source's settings, given these variables.
 // `max_total_size` is as for `examine`, and applies to the source's reading.
 pub fn rewrite(
@@ -35,14 +44,37 @@ pub fn rewrite(
   targets: [Dialect],
   variables: Variables = Map(),
   max_total_size: Size = system.default_decode_limit,
-) -> Rewrite fails TooLarge {
+) -> Rewrite fails TooLarge | FailedCheck {
   require not targets.is_empty()
+
+  // Every target reads the new text without a problem, and gets the source's settings in order.
+  claim if succeeds and result is :done(new_text, _) {
+    every target in targets {
+      spec found = examine(new_text, target, variables, max_total_size)
+      found.problems().is_empty()
+        and found.settings() == examine(text, source, variables, max_total_size).settings()
+    }
+  }
 
   reading = examine(text, source, variables, max_total_size)
 
   // A target may split such a file into other statements, so it has to be judged as a whole.
-  if is_read_alike(text, reading, targets, variables) { return :done(text, []) }
-  rewrite_statements(statements_of(text, reading), source, targets, variables)
+  outcome = if is_read_alike(text, reading, targets, variables) {
+    Rewrite.done(text, [])
+  } else {
+    rewrite_statements(statements_of(text, reading), source, targets, variables)
+  }
+
+  // Statements were judged one at a time, so the new text hasn't yet been read as a whole.
+  if outcome is :done(new_text, _) {
+    settings = reading.settings()
+    for target in targets {
+      found = examine(new_text, target, variables, max_total_size)
+      if not found.problems().is_empty() or found.settings() != settings { fail FailedCheck {} }
+    }
+  }
+
+  outcome
 }
 
 // Says whether the source can read every line, and each has the same effect for every target.
