@@ -19,6 +19,15 @@ type Verdict =
   | obstructs(ObstacleReason)
 
 fn Place.judge(self, statement: Statement) -> Verdict {
+  claim if statement.meaning is :refused(reason) { result == :obstructs(:unreadable(reason)) }
+
+  // A respelled assignment keeps its comment.
+  claim if statement.meaning is :sets(_)
+      and statement.comment is some(comment)
+      and result is :becomes(text, _) {
+    has_comment(text, comment)
+  }
+
   meaning = statement.meaning
   if meaning is :refused(reason) { return :obstructs(:unreadable(reason)) }
   if @try_out(statement.text, meaning, statement.is_last) is some(left_open) {
@@ -37,6 +46,17 @@ fn Place.judge(self, statement: Statement) -> Verdict {
 }
 
 fn Place.respell(self, statement: Statement, setting: Setting, pieces: [Piece]) -> Verdict {
+  claim if statement.comment is some(comment) and result is :becomes(text, _) {
+    has_comment(text, comment)
+  }
+
+  // A flattened value names all that it referred to.
+  claim if result is :becomes(_, :flattened(names)) {
+    every piece in pieces {
+      if piece.reference() is some(name) { names.has(name) }
+    }
+  }
+
   keeps_export = statement.is_exported and @targets.all(target => target.allows_export)
   prefix = if keeps_export { "export " } else { "" }
   open_marks = @open_quotes.map(quote => quote.mark)
@@ -90,8 +110,16 @@ fn Place.finish(self, assignment: Str, statement: Statement, take kind: ChangeKi
 
 // Returns the names that a value refers to, each once, in order.
 fn names_in(pieces: [Piece]) -> List<Text> {
+  claim every piece in pieces {
+    if piece.reference() is some(name) { result.has(name) }
+  }
+
   var names = Set<Text>()
-  for piece in pieces {
+  for index, piece in pieces {
+    invariant every done in pieces[..index] {
+      if done.reference() is some(name) { names.has(name) }
+    }
+
     if piece.reference() is some(name) { names.add(name) }
   }
 

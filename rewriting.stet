@@ -56,10 +56,28 @@ pub fn rewrite(
     }
   }
 
+  // A line that the source can't read is always an obstacle, with the source's reason.
+  claim if succeeds {
+    every index, meaning in examine(text, source, variables, max_total_size).lines {
+      if meaning is :refused(reason) { is_blamed(result, index + 1, reason) }
+    }
+  }
+
+  claim if succeeds { is_in_line_order(result) }
+  claim if succeeds and result is :obstructed(obstacles) { not obstacles.is_empty() }
+
   reading = examine(text, source, variables, max_total_size)
 
+  // A target mustn't expand, without limit, what the source takes for plain text.
+  var room: Size = 0
+  for index, meaning in reading.lines {
+    invariant room + reading.lines[index..].sum(each => value_size(each)) <= max_total_size
+
+    room += room_for(meaning)
+  }
+
   // A target may split such a file into other statements, so it has to be judged as a whole.
-  outcome = if is_read_alike(text, reading, targets, variables) {
+  outcome = if is_read_alike(text, reading, targets, variables, room) {
     Rewrite.done(text, [])
   } else {
     rewrite_statements(statements_of(text, reading), source, targets, variables)
@@ -77,12 +95,35 @@ pub fn rewrite(
   outcome
 }
 
-// Says whether the source can read every line, and each has the same effect for every target.
-fn is_read_alike(text: Str, reading: Reading, targets: [Dialect], variables: Variables) -> Bool {
-  if not reading.problems().is_empty() { return false }
+spec fn is_blamed(outcome: Rewrite, line: Int, reason: Reason) -> Bool {
+  outcome is :obstructed(obstacles) and any obstacle in obstacles {
+    obstacle.line == line and obstacle.reason == :unreadable(reason)
+  }
+}
 
-  // A target mustn't expand, without limit, what the source takes for plain text.
-  room = reading.lines.sum(meaning => room_for(meaning))
+// So no statement has two changes, or two obstacles.
+spec fn is_in_line_order(outcome: Rewrite) -> Bool {
+  match outcome {
+    :done(_, changes) => every i in 1..changes.size { changes[i - 1].line < changes[i].line }
+    :obstructed(found) => every i in 1..found.size { found[i - 1].line < found[i].line }
+  }
+}
+
+// Says whether the source can read every line, and each has the same effect for every target.
+fn is_read_alike(
+  text: Str,
+  reading: Reading,
+  targets: [Dialect],
+  variables: Variables,
+  room: Size,
+) -> Bool {
+  proved require reading.lines.size == text.split('\n').list().size
+
+  claim if result {
+    every meaning in reading.lines { meaning is not :refused(_) }
+  }
+
+  if not reading.problems().is_empty() { return false }
   targets.all(target => {
     other = examine(text, target, variables, room) catch _ { return false }
     for index, meaning in other.lines {
@@ -110,6 +151,14 @@ data Statement {
 }
 
 fn statements_of(text: Str, reading: Reading) -> List<Statement> {
+  proved require reading.lines.size == text.split('\n').list().size
+
+  claim every i in 1..result.size { result[i - 1].line < result[i].line }
+  claim every index, meaning in reading.lines {
+    meaning is :continues(_)
+      or any statement in result { statement.line == index + 1 and statement.meaning == meaning }
+  }
+
   file = syntax.parse(text, reading.dialect)
   sources = text.split('\n').list()
   var statements = List<Statement>()
@@ -146,6 +195,14 @@ fn rewrite_statements(
   targets: [Dialect],
   variables: Variables,
 ) -> Rewrite {
+  proved require every i in 1..statements.size { statements[i - 1].line < statements[i].line }
+
+  claim is_in_line_order(result)
+  claim if result is :obstructed(obstacles) { not obstacles.is_empty() }
+  claim every statement in statements {
+    if statement.meaning is :refused(reason) { is_blamed(result, statement.line, reason) }
+  }
+
   var text = "", changes = List<Change>(), obstacles = List<Obstacle>()
   var values = Map<Text, Text?>(), open_quotes = List<Quote>()
   unknown = Doubts()
