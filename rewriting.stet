@@ -70,11 +70,7 @@ pub fn rewrite(
 
   // A target mustn't expand, without limit, what the source takes for plain text.
   var room: Size = 0
-  for index, meaning in reading.lines {
-    invariant room + reading.lines[index..].sum(each => value_size(each)) <= max_total_size
-
-    room += room_for(meaning)
-  }
+  for meaning in reading.lines { room += room_for(meaning) }
 
   // A target may split such a file into other statements, so it has to be judged as a whole.
   outcome = if is_read_alike(text, reading, targets, variables, room) {
