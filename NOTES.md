@@ -81,10 +81,14 @@
 - A statement that a target would run on into the next line can't stay, unless the whole file is
   already read alike.
 - A flattened change names every reference that it lost, even one in a default that wasn't used.
+- Only a value's own references are checked before it's flattened. If `A=$HOME/x` keeps its
+  reference and HOME wasn't passed, a later value that refers to A can still be flattened, with `/x`.
 - A lone name that inherits, wasn't passed and can't stay is an obstacle of the second kind, even if
   an earlier line sets that name.
 - An assignment whose value can be written, but not with its comment or its `export`, or not below
   an open quote, is an obstacle of the fifth kind.
 - A statement that the source can't read has a name only if the source got as far as its `=`.
+- A rewrite's report gives the source's reason as it is, and that may show the one character that's
+  unsupported, such as a `&`.
 - A change's old and new text include their line ends. A line that's commented out loses any final
   CR.

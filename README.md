@@ -1,5 +1,5 @@
 # envfiles
-A Stet package that reads a file of `NAME=value` lines the way each of your programs does, and points out the lines that they'd understand differently. For each one it gives the rival values and, where it can, a spelling that they all read alike.
+A Stet package that reads a file of `NAME=value` lines the way each of your programs does, and points out the lines that they'd understand differently. For each one it gives the rival values and, where it can, a spelling that they all read alike. If you know which program has the file right, it can also rewrite the whole file for the others.
 
 Add it with `stet add PATH/TO/envfiles team/envfiles`, and then:
 
@@ -27,6 +27,7 @@ demo/main.stet is a longer example.
 |-|-|
 | `compare(text, dialects, variables)` | Each dialect's reading, the `portable` settings and the `disagreements`. `is_clean()` says whether every line is readable and read alike, and `report()` writes it out, values included. |
 | `disagreement.mend(text, rival)` | The text with that rival's spelling in place of its `statement`. It's none if there's no spelling, or if that statement is no longer at its line. A spelling can move the lines below it, so to use several, start with the last. |
+| `rewrite(text, source, targets, variables)` | A text in which every target finds the source's settings, with its changes, or else every obstacle. `report()` lists either, without values. |
 | `read(text, dialect, variables)` | One dialect's settings, in order. It fails at the first line that it can't read. |
 | `examine(text, dialect, variables)` | One dialect's reading, with its `settings()`, its `problems()` and the meaning of every line. |
 | `spell(name, value, dialects)` | An assignment that they all read as that value, or none. It has no `export` and no comment. |
@@ -34,6 +35,56 @@ demo/main.stet is a longer example.
 `variables` is an optional Map, and is all that a reference sees besides earlier lines. References can double a value on every line, so pass `max_total_size` for a file that you don't trust.
 
 A rival's spelling keeps its statement's `export` if every dialect allows one. It also keeps a trailing comment, if all of that rival's dialects take it for one. So for the shell and python-dotenv, `export B=two words # note` becomes `export B='two words' # note`. Where a comment beside the value would change it for some dialect, as it does for docker, the spelling has it on a line above. If neither place is safe, there's no spelling.
+
+## Rewriting a file
+The source is the dialect whose reading is right. It needn't be one of the targets, so each reader can have its own file.
+
+```stet
+import team/envfiles
+import team/envfiles/presets { docker, python_dotenv, shell }
+
+fn main() {
+  text = "export APP=\"My Shop\" # name\nCACHE=$HOME/.cache\n"
+  variables: envfiles.Variables = Map.of_pairs([("HOME", "/home/shop")])
+  for target in [python_dotenv, docker] {
+    rewrite = envfiles.rewrite(text, shell, [target], variables)
+    Console.print(rewrite.report())
+    if rewrite is :done(new_text, _) { Console.print(new_text) }
+  }
+}
+```
+```
+line 2, CACHE: respelled
+export APP="My Shop" # name
+CACHE=${HOME}/.cache
+
+line 1, APP: respelled
+line 2, CACHE: flattened, so it no longer refers to HOME
+# name
+APP=My Shop
+CACHE=/home/shop/.cache
+```
+
+**A rewrite holds for the variables that you passed.** With others, the targets may differ from the source again. A flattened value holds what its references expanded to, so the new text and its changes may have your secrets in them.
+
+A statement stays, byte for byte, if every target reads it as the source does, below the new text so far. Otherwise it's a `Change`, with its `line` in the old text, its `old_text`, its `new_text`, which ends in LF, and one of these kinds.
+
+| Kind | What became of it |
+|-|-|
+| `respelled` | An assignment was spelled for the targets. It keeps its `export` and comment as a spelling does, and its references as `${NAME}` or `${NAME:-default}`. A lone name that inherits counts as a reference to itself. |
+| `flattened(names)` | The same, but some target wouldn't have got the value from its references, so it's now a plain value. |
+| `trimmed` | A blank line became an empty one, or a comment now starts at its `#` and has no final CR. |
+| `commented_out` | Any other line that sets nothing, such as `export A`, has `# ` in front. |
+
+If some statement can't be rewritten, the result is `:obstructed(obstacles)`, and there's no text. Each `Obstacle` has its `line`, its `name` if it has one, and the first of these reasons that applies. Only the first kind can cause others below it.
+
+| Reason | What it means |
+|-|-|
+| `unreadable(reason)` | The source can't read it, even if it would skip it. |
+| `unset_name(name)` | It would have to be flattened, and refers to a name that isn't set, with no default. Pass that name. |
+| `no_spelling(targets)` | These targets have no spelling for its name and value, even alone. |
+| `no_shared_spelling` | Each target has a spelling, but none suits them all. A file for each would serve. |
+| `no_safe_form` | It can't stay and has no other safe form, as with a line that clears a name. |
 
 ## Dialects
 | Preset | The reader |
@@ -81,7 +132,7 @@ These lists are the limit: any other name, such as `BASH_VERSION`, is taken to b
 
 ## What's proved
 These hold for any text, dialects and variables.
-- Every call finishes, and none panics, unless memory runs out or you give `compare` no dialects.
+- Every call finishes, and none panics, unless memory runs out or you give `compare` no dialects or `rewrite` no targets.
 - The values that a reading's lines set come to at most `max_total_size` bytes.
 - No spelling is offered for a name that one of the dialects reserves.
 - Every dialect numbers the lines alike. Reading can't reach the environment, or anything else outside.
@@ -95,16 +146,18 @@ The rest take the parser's word for what each line says, so they stop short of t
 - A reading has each name once, in the order that the file first sets it, with the last value that it was given. Its problems are just its refused lines. `read` never succeeds past one, and never blames a line that isn't one.
 - A spelling is only offered where every dialect starts a statement. The lines that it replaces are the whole statement for one of its rival's dialects, and reach no further for any of them.
 - If each of a rival's dialects finds a trailing comment, its spelling begins or ends with one of those.
+- A rewrite gives no text if the source can't read some line, and each such line is an obstacle with the source's reason. Changes and obstacles come in line order, with at most one for a line, and a rewrite with no text has at least one obstacle.
 
-**Checked on every call:** a spelling is parsed in every dialect before it's offered. It's proved that none skips this check, and that one from `spell`, read by itself, sets just that value, whatever the variables are.
+**Checked on every call:** a spelling is parsed in every dialect before it's offered. It's proved that none skips this check, and that one from `spell`, read by itself, sets just that value, whatever the variables are. A rewritten text is read back in every target before it's returned, and it's proved that each of them reads it without a problem and gets just the source's settings, in order. If that check ever failed, which would be a fault in this package, the call would fail with `FailedCheck`.
 
 ## What's only tested
-- That the parser follows a dialect's description, and that the presets match the real programs. test/real_readers.py compares them with dash, `bash --posix`, the docker client and python-dotenv, where those are installed, on generated files and on those files once mended. It compares values, refusals, the lines that python-dotenv skips, and the order, except for the shell. A file with an unsupported line isn't given to a reader, and is only checked for having one of the known hard forms. A shell may accept a spoiled file that has some other command in it.
+- That the parser follows a dialect's description, and that the presets match the real programs. test/real_readers.py compares them with dash, `bash --posix`, the docker client and python-dotenv, where those are installed, on generated files and on those files once mended or rewritten. It compares values, refusals, the lines that python-dotenv skips, and the order, except for the shell. A file with an unsupported line isn't given to a reader, and is only checked for having one of the known hard forms. A shell may accept a spoiled file that has some other command in it.
 - That a spelling works among the file's other lines, and that `mend` puts it there and never over other lines. In the mended file, each dialect ends up with the chosen value unless a later line sets or clears that name, and none that could use the file refuses it. The statements outside the disputed value stay as they were, though their references see the new value.
+- The rest of a rewrite: that a file which is already read cleanly and alike comes back byte for byte, which statements stay, what the others become, which obstacle each gets, and that the check never fails. The step that respells one assignment is proved to keep the comment that it's given, and to name every reference when it flattens. That a whole rewrite loses no comment, and flattens nothing without saying so, is only tested.
 - That `TooLarge` only comes once the values pass the limit.
 - Where a comment starts and ends, whether it goes beside the value or above, and that a spelling keeps its `export`.
 - Which lines are refused for a reader's own name, and that no value rests on one.
 - The values that references expand to, and which names an unreadable line may have set.
 - The order of the portable settings and of the disagreements, and that a dialect is in only one rival.
 - That a spelling is found when a short one exists for the presets. The search tries the usual quotes and escapes, and may miss an odd one.
-- The report's text, and speed. A file of a megabyte takes under a second to compare if few lines are disputed, and up to about 15 seconds if every line needs a hard spelling.
+- The reports' text, that a rewrite's has no values, and speed. A file of a megabyte takes under a second to compare or rewrite if few lines are disputed, and up to about 15 seconds if every line needs a hard spelling.
