@@ -1,10 +1,10 @@
 # Notes
 
 ## Open questions
-- In a rewrite, does "unquoted if it can be" count backslashes? It's taken not to, as for a plain
-  spelling, so the shell gets `A="hi ${B}"` and not `A=hi\ ${B}`.
-- Is a name that a line has cleared one that "isn't set"? It's taken to be empty, as it is in
-  reading, so a reference to it can be flattened. Passing it would change nothing.
+- What should new text end in when a reader would misread CR LF? The shell takes the CR of `A=1` for
+  part of the value, and a CR can make a line too long for docker. Rules 3, 9 and 12 come first, so
+  all of that statement's new lines end in LF, and such a file still comes back with mixed line
+  ends. A value isn't quoted differently or flattened, nor a comment added, to make CR LF work.
 
 ## Rules that must always hold
 1. If I'm told that a setting is portable, every one of my readers gives it that same value.
@@ -23,6 +23,7 @@
    source's settings, in the same order.
 10. A file that the source and targets already read cleanly and alike is rewritten byte for byte.
 11. A rewrite never loses a comment, and never flattens a reference without telling me.
+12. Keeping my line ends never costs me a rewrite or a spelling that LF would have given me.
 
 ## Other rules
 - A file doesn't say which value is intended, so each rival value gets its own spelling, and the
@@ -53,7 +54,9 @@
   set is refused for that reason, with no advice to pass it.
 - A spelling is a plain value. It never has a reference in it, so one for a line that had a
   reference holds what that expanded to, which may come from the caller's variables.
-- A spelling ends in LF, even in a file whose lines end in CR LF.
+- For a last statement with no line end, the line above it is the one above its first line, as the
+  old text has it. A CR with no LF after it isn't a line end.
+- A comment moves above its assignment if the line has no room for both it and the CR.
 - A spelling's value is quoted if its `export` calls for that, as in `export A='{a,b}'`. If the
   `export` makes the line too long for a reader, there's no spelling.
 - Where a dialect with trailing comments ignores the text after a closing quote, the first # there
@@ -68,8 +71,9 @@
 - A line that every dialect refuses is listed as unreadable, and isn't a disagreement.
 - Lines are counted by LF, from 1. A NUL is unsupported in every dialect, and so is a lone CR in one
   that ends lines there.
-- The report shows characters that can't be seen as `<CR>` or `<U+00A0>`, even in a spelling. The
-  `spelling` field has the exact text.
+- The report shows characters that can't be seen as `<CR>` or `<U+00A0>`, even in a spelling. It
+  leaves out a spelling's line ends, but not a CR that's part of the value. The `spelling` field has
+  the exact text.
 - `max_total_size` counts the bytes of every value that a line sets, even one that a later line
   replaces. A line that's refused counts for nothing.
 - `compare` needs at least one dialect, and `rewrite` at least one target.
@@ -80,6 +84,9 @@
   mark, or else is an obstacle. Nothing that's newly written leaves a quote open.
 - A statement that a target would run on into the next line can't stay, unless the whole file is
   already read alike.
+- In a rewrite, a value is unquoted if it can be without backslashes, so the shell gets
+  `A="hi ${B}"` and not `A=hi\ ${B}`.
+- A name that a line has cleared counts as empty, so a reference to it can be flattened.
 - A flattened change names every reference that it lost, even one in a default that wasn't used.
 - Only a value's own references are checked before it's flattened. If `A=$HOME/x` keeps its
   reference and HOME wasn't passed, a later value that refers to A can still be flattened, with `/x`.
@@ -91,4 +98,4 @@
 - A rewrite's report gives the source's reason as it is, and that may show the one character that's
   unsupported, such as a `&`.
 - A change's old and new text include their line ends. A line that's commented out loses any final
-  CR.
+  CR that isn't part of its new line end.
