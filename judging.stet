@@ -95,17 +95,13 @@ fn Place.spell_with_references(self, prefix: Str, setting: Setting, pieces: [Pie
   none
 }
 
-// Puts the statement's comment, if it has one, after its new assignment or else on a line above.
+// Gives a new assignment, which the targets have accepted, its statement's comment and line end.
 fn Place.finish(self, assignment: Str, statement: Statement, take kind: ChangeKind) -> Verdict {
-  comment = statement.comment else return :becomes(assignment, kind)
-  beside = "{assignment.trim_suffix("\n")} {comment}\n"
-  if @can_write(beside, statement.meaning) { return :becomes(beside, kind) }
-  above = "{comment}\n{assignment}"
-  if @can_write(above, statement.meaning) {
-    :becomes(above, kind)
-  } else {
-    :obstructs(:no_safe_form)
+  for text in layouts(assignment, statement.comment, statement.line_end) {
+    if text == assignment or @can_write(text, statement.meaning) { return :becomes(text, kind) }
   }
+
+  :obstructs(:no_safe_form)
 }
 
 // Returns the names that a value refers to, each once, in order.
@@ -157,13 +153,17 @@ fn why_unspelled(setting: Setting, targets: [Dialect]) -> ObstacleReason {
 // Turns a line that sets nothing into an empty line or a comment.
 fn Place.make_inert(self, statement: Statement) -> Verdict {
   line = statement.text.trim_suffix("\n").trim_end_chars("\r")
-  (text, kind) = if statement.is_exported or statement.parsed is :lone_name(_) {
+  (inert, kind) = if statement.is_exported or statement.parsed is :lone_name(_) {
     ("# {line}\n", ChangeKind.commented_out)
   } else {
     (if line.cut('#').1 is some(words) { "#{words}\n" } else { "\n" }, ChangeKind.trimmed)
   }
 
-  if @can_write(text, :nothing) { :becomes(text, kind) } else { :obstructs(:no_safe_form) }
+  for text in layouts(inert, none, statement.line_end) {
+    if @can_write(text, :nothing) { return :becomes(text, kind) }
+  }
+
+  :obstructs(:no_safe_form)
 }
 
 // Says whether new text has this meaning here for every target, and no bearing on later lines.

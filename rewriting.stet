@@ -140,6 +140,7 @@ data Statement {
   // This has its line end. Only the last statement has none.
   text: Text,
   is_last: Bool,
+  line_end: LineEnd,  // What replaces it should end in this.
   parsed: syntax.Line,
   meaning: Meaning,
   is_exported: Bool,
@@ -167,6 +168,7 @@ fn statements_of(text: Str, reading: Reading) -> List<Statement> {
       line: start + 1,
       text: sources[start..end].join("\n") + if is_last { "" } else { "\n" },
       is_last,
+      line_end: line_end_of(start, end, sources),
       parsed: file.lines[start],
       meaning,
       is_exported: file.trimmings.exports.has(start),

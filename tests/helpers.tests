@@ -1,4 +1,4 @@
-import envfiles { Dialect, Variables }
+import envfiles { Change, ChangeKind, Dialect, Variables, rewrite }
 import envfiles/presets
 
 // A damaged copy of a test's input can double a value on every line.
@@ -12,6 +12,36 @@ pub fn shown(text: Str, dialect: Dialect, variables: Variables = Map()) -> Text 
 
 pub fn variables(pairs: [(Str, Str)]) -> Variables {
   Map.of(pairs, ((name, value)) => (copy name, copy value))
+}
+
+// Returns the new text and its changes, or none if there are obstacles.
+pub fn outcome(
+  text: Str,
+  source: Dialect,
+  targets: [Dialect],
+  given: Variables = Map(),
+) -> (Text, List<Change>)? {
+  :done(new_text, changes) = rewrite(text, source, targets, given, test_limit) else return none
+  (new_text, changes)
+}
+
+pub fn rewritten(
+  text: Str,
+  source: Dialect,
+  targets: [Dialect],
+  given: Variables = Map(),
+) -> Text? {
+  (try outcome(text, source, targets, given)).0
+}
+
+// Returns the line and the kind of each change.
+pub fn kinds(
+  text: Str,
+  source: Dialect,
+  targets: [Dialect],
+  given: Variables = Map(),
+) -> List<(Int, ChangeKind)>? {
+  (try outcome(text, source, targets, given)).1.map(change => (change.line, change.kind))
 }
 
 // Random text seldom has anything that a dialect cares about, so tests build theirs from these.

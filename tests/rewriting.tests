@@ -1,37 +1,12 @@
-import envfiles { Change, ChangeKind, Dialect, Obstacle, TooLarge, Variables, compare, rewrite }
+import envfiles { Change, Dialect, Obstacle, TooLarge, Variables, compare, rewrite }
 import envfiles/dialects { Quote, Style }
 import envfiles/presets { docker, python_dotenv, shell }
-import ./helpers { test_limit, variables }
+import ./helpers { kinds, outcome, rewritten, test_limit, variables }
 
 const all_three: List<Dialect> = [shell, docker, python_dotenv]
 
 // Ends each line in a line feed.
 fn file(lines: [Str]) -> Text { lines.map(line => "{line}\n").join("") }
-
-// Returns the new text and its changes, or none if there are obstacles.
-fn outcome(
-  text: Str,
-  source: Dialect,
-  targets: [Dialect],
-  given: Variables = Map(),
-) -> (Text, List<Change>)? {
-  :done(new_text, changes) = rewrite(text, source, targets, given, test_limit) else return none
-  (new_text, changes)
-}
-
-fn rewritten(text: Str, source: Dialect, targets: [Dialect], given: Variables = Map()) -> Text? {
-  (try outcome(text, source, targets, given)).0
-}
-
-// Returns the line and the kind of each change.
-fn kinds(
-  text: Str,
-  source: Dialect,
-  targets: [Dialect],
-  given: Variables = Map(),
-) -> List<(Int, ChangeKind)>? {
-  (try outcome(text, source, targets, given)).1.map(change => (change.line, change.kind))
-}
 
 fn obstacles(
   text: Str,
@@ -60,14 +35,14 @@ test "it does so even if a target splits it into other statements" {
 test "a blank line or a comment that can't stay is trimmed" {
   expect outcome("\u{feff}# top \r\n\r\n # kept\r\n\u{a0}#a#b\n\x0c", docker, [shell])
     == (
-      "# top \n\n # kept\r\n#a#b\n\n",
+      "# top \r\n\n # kept\r\n#a#b\n\n",
       [
         Change {
           line: 1,
           name: none,
           kind: :trimmed,
           old_text: "\u{feff}# top \r\n",
-          new_text: "# top \n",
+          new_text: "# top \r\n",
         },
         Change { line: 2, name: none, kind: :trimmed, old_text: "\r\n", new_text: "\n" },
         Change {
@@ -84,7 +59,7 @@ test "a blank line or a comment that can't stay is trimmed" {
 
 test "any other line that sets nothing is commented out" {
   expect rewritten("A=1\nexport A # mine", shell, [python_dotenv]) == "A=1\n# export A # mine\n"
-  expect rewritten("export # note\r\n", python_dotenv, [shell]) == "# export # note\n"
+  expect rewritten("export # note\r\n", python_dotenv, [shell]) == "# export # note\r\n"
   expect outcome("A\n", Dialect { name: "lax", lone_name: :ignored }, [shell])
     == (
       "# A\n",
@@ -176,7 +151,7 @@ test "every obstacle is given, in line order" {
   ]
 }
 
-test "a line that stays keeps its CR LF, and a new one ends in LF" {
+test "a line that stays keeps its CR LF, and a new one ends in LF if the shell needs that" {
   expect rewritten("# top\r\nDEBUG = false\r\n\r\nPORT=80 # web\r\n", python_dotenv, [shell])
     == "# top\r\nDEBUG=false\n\nPORT=80 # web\r\n"
 }
@@ -191,7 +166,7 @@ test "a change has its statement's first line in the old text, and all of its li
 
 test "a respelled assignment keeps its export and its comment" {
   expect rewritten("export B=two words # note\r\n", python_dotenv, [shell, python_dotenv])
-    == "export B='two words' # note\n"
+    == "export B='two words' # note\r\n"
   expect rewritten("A= #x\n", shell, [python_dotenv]) == "#x\nA=\n"
 }
 

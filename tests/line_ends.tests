@@ -1,0 +1,88 @@
+// How the lines that are newly written end.
+
+import envfiles { Change, Dialect }
+import envfiles/presets { docker, python_dotenv, shell }
+import ./helpers { kinds, outcome, rewritten, variables }
+
+fn for_docker(text: Str) -> Text? { rewritten(text, python_dotenv, [docker]) }
+
+test "a respelled statement keeps its CR LF" {
+  change = Change {
+    line: 2,
+    name: "APP",
+    kind: :respelled,
+    old_text: "APP=\"My Shop\"\r\n",
+    new_text: "APP=My Shop\r\n",
+  }
+
+  expect outcome("# Shop\r\nAPP=\"My Shop\"\r\nPORT=80\r\n", python_dotenv, [docker])
+    == ("# Shop\r\nAPP=My Shop\r\nPORT=80\r\n", [change])
+}
+
+test "so do a flattened one, and a comment that moves above" {
+  text = "export APP=\"My Shop\" # name\r\nTITLE=$\{APP\}\r\n"
+  expect for_docker(text) == "# name\r\nAPP=My Shop\r\nTITLE=My Shop\r\n"
+  expect kinds(text, python_dotenv, [docker]) == [(1, :respelled), (2, :flattened(["APP"]))]
+}
+
+test "so do a trimmed line and a kept reference" {
+  text = "\u{feff}# top\r\nMSG=50% off # sale\r\nTOKEN\r\n"
+  given = variables([("TOKEN", "s3cret")])
+  expect rewritten(text, docker, [python_dotenv], given)
+    == "# top\r\nMSG='50% off # sale'\r\nTOKEN=$\{TOKEN\}\r\n"
+  expect kinds(text, docker, [python_dotenv], given)
+    == [(1, :trimmed), (2, :respelled), (3, :respelled)]
+  expect rewritten("\u{feff}\r\n", docker, [python_dotenv]) == "\r\n"
+}
+
+test "so does each line of a multi-line value" {
+  expect rewritten("A=a'\n'b # c\r\n", shell, [python_dotenv]) == "A='a\r\nb' # c\r\n"
+}
+
+test "each statement goes by the end of its own last line" {
+  expect for_docker("A=\"1\"\r\nB=\"2\"\nC=\"3\"\r\n") == "A=1\r\nB=2\nC=3\r\n"
+
+  unexporting = Dialect { ..python_dotenv, allows_export: false }
+  expect rewritten("export A='a\nb'\r\nexport B='a\r\nb'\n", python_dotenv, [unexporting])
+    == "A='a\r\nb'\r\nB='a\nb'\n"
+}
+
+test "a last statement with no line end takes that of the line above it" {
+  expect for_docker("A=1\r\nB=\"2\"") == "A=1\r\nB=2\r\n"
+  expect for_docker("B=\"2\"") == "B=2\n"
+  expect for_docker("A=\"1\"\r\nB=2") == "A=1\r\nB=2"
+  expect for_docker("A=1\r\n\nB=\"2\"") == "A=1\r\n\nB=2\n"
+
+  // A CR alone isn't a line end, and a statement's own lines aren't above it.
+  expect for_docker("A=1\nB=\"2\"\r") == "A=1\nB=2\n"
+  expect rewritten("#\r\nB=x\\\ny", shell, [docker]) == "#\r\nB=xy\r\n"
+}
+
+test "a statement that's continued past the end of the file has its own line end" {
+  continuing = Dialect { ..shell, carriage_returns: :before_lf }
+  expect rewritten("#\nA=x\\\r\n", continuing, [docker]) == "#\nA=x\r\n"
+  expect rewritten("#\r\nA=x\\\n", continuing, [docker]) == "#\r\nA=x\n"
+}
+
+test "a change ends in LF if a target would keep the CR" {
+  targets = [python_dotenv, shell]
+  expect rewritten("A = 1\r\n\r\nB = $\{A\}\r\nC = 3 # c\r\n", python_dotenv, targets)
+    == "A=1\n\nB=$\{A\}\nC=3 # c\r\n"
+  expect rewritten("A='a\r\nb' # c\r\n", python_dotenv, targets) == "A='a\nb' # c\n"
+  expect rewritten("A=1 # c\r\n", python_dotenv, [docker, shell]) == "# c\nA=1\n"
+}
+
+test "a change ends in LF if a target has no room for the CR" {
+  short = Dialect { ..docker, max_line_size: 4 }
+  expect rewritten("A='1'\r\nB='12'\r\n #12\r\n #123\r\n", python_dotenv, [short])
+    == "A=1\r\nB=12\n#12\r\n#123\n"
+}
+
+test "a comment moves above to make room for the CR" {
+  short = Dialect { ..python_dotenv, max_line_size: 6 }
+  expect rewritten("A = 1 #c\nB = 2 #d\r\n", python_dotenv, [short]) == "A=1 #c\n#d\r\nB=2\r\n"
+}
+
+test "a CR that the source keeps stays in the value" {
+  expect rewritten("A=1\r\n", shell, [python_dotenv]) == "A=\"1\\r\"\r\n"
+}
