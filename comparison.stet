@@ -54,9 +54,10 @@ pub data Disagreement { line: Size, source: Text, rivals: List<Rival> }
 pub data Rival {
   dialects: List<Text>,
   meaning: Meaning,
-  // If this meaning is the intended one, what to write so that every dialect has it. It ends in a
-  // line feed, and goes in place of `line_count` lines. It keeps their export prefix if every
-  // dialect allows one, and their trailing comment, which may move to a line above the assignment.
+  // If this meaning is the intended one, what to write so that every dialect has it. It goes in
+  // place of `line_count` lines. It keeps their export prefix if every dialect allows one, and
+  // their trailing comment, which may move to a line above the assignment. Its lines end as the
+  // statement did, or in LF if some dialect would misread it with CR LF.
   spelling: Text?,
   // How many lines the statement takes, from the disagreement's line on. If these dialects differ
   // over that, it's the fewest.

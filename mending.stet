@@ -127,8 +127,8 @@ fn spelling_in_place(
   assignment = try spell_avoiding(open_marks, prefix, setting.name, setting.value, dialects)
 
   // The comment can have an open mark in it, since it didn't close that quote before.
-  comment = comment_of_rival(start, end, meaning, readings) else return assignment
-  with_comment(assignment, comment, setting, dialects)
+  comment = comment_of_rival(start, end, meaning, readings)
+  finish_spelling(assignment, comment, line_end_of(start, end, sources), setting, dialects)
 }
 
 // Returns the statement's trailing comment, if all the readers that give it this meaning find one.

@@ -4,10 +4,13 @@ part of envfiles
 
 // The report holds the file's values, so keep it out of logs if those are secret.
 pub fn Comparison.report(self) -> Text {
+  dialects = @readings.map(reading => reading.dialect)
   var lines = List<Text>()
   for disagreement in @disagreements {
     lines.push("line {disagreement.line}: {visible(disagreement.source)}")
-    for rival in disagreement.rivals { lines.append(rival_lines(rival, disagreement.line)) }
+    for rival in disagreement.rivals {
+      lines.append(rival_lines(rival, disagreement.line, dialects))
+    }
   }
 
   for line in @unreadable_lines {
@@ -29,11 +32,12 @@ pub fn Comparison.report(self) -> Text {
   lines.join("\n")
 }
 
-fn rival_lines(rival: Rival, first_line: Size) -> List<Text> {
+fn rival_lines(rival: Rival, first_line: Size, dialects: [Dialect]) -> List<Text> {
   var lines: List<Text> = ["  {rival.dialects.join(", ")}: {describe(rival.meaning)}"]
+  :sets(setting) = rival.meaning else return lines
   if rival.spelling is some(spelling) {
     // A multi-line spelling is lined up under its first line.
-    for index, line in spelling.trim_suffix("\n").split('\n').list() {
+    for index, line in without_line_ends(spelling, setting, dialects) {
       lines.push(
         "    {if index == 0 { "for all, write" } else { "  and below it" }}: {visible(line)}"
       )
@@ -42,11 +46,19 @@ fn rival_lines(rival: Rival, first_line: Size) -> List<Text> {
     if rival.line_count > 1 {
       lines.push("    in place of lines {first_line} to {first_line + rival.line_count - 1}")
     }
-  } else if rival.meaning is :sets(_) {
+  } else {
     lines.push("    no spelling was found for all")
   }
 
   lines
+}
+
+// Returns a spelling's lines. A CR that the value needs isn't part of a line end, so it's kept.
+fn without_line_ends(spelling: Str, setting: Setting, dialects: [Dialect]) -> List<Str> {
+  is_cr_lf =
+    spelling.ends_with("\r\n") and is_spelling(spelling.replace("\r\n", "\n"), setting, dialects)
+  line_end: LineEnd = if is_cr_lf { :cr_lf } else { :lf }
+  spelling.trim_suffix(line_end.text).split_text(line_end.text).list()
 }
 
 fn describe(meaning: Meaning) -> Text {

@@ -42,23 +42,31 @@ fn spell_avoiding(
   if is_acceptable(joined, open_marks, name, value, dialects) { joined } else { none }
 }
 
-// Puts a comment after an assignment, or else on a line above it. Returns none if some dialect
-// would miss the value either way.
-fn with_comment(assignment: Str, comment: Str, setting: Setting, dialects: [Dialect]) -> Text? {
-  claim if result is some(spelling) {
-    spells(spelling, setting, dialects) and has_comment(spelling, comment)
+// Gives an assignment its statement's comment and line end. Returns none if some dialect would miss
+// the value wherever the comment went.
+fn finish_spelling(
+  assignment: Str,
+  comment: Text?,
+  line_end: LineEnd,
+  setting: Setting,
+  dialects: [Dialect],
+) -> Text? {
+  proved require spells(assignment, setting, dialects)
+
+  claim if result is some(spelling) { spells(spelling, setting, dialects) }
+  claim if result is some(spelling) and comment is some(kept) { has_comment(spelling, kept) }
+
+  for text in layouts(assignment, comment, line_end) {
+    if text == assignment or is_spelling(text, setting, dialects) { return text }
   }
 
-  beside = "{assignment.trim_suffix("\n")} {comment}\n"
-  if dialects.all(dialect => reads_back(beside, setting.name, setting.value, dialect)) {
-    return beside
-  }
+  none
+}
 
-  above = "{comment}\n{assignment}"
-  is_safe = dialects.all(
-    dialect => reads_back(above, setting.name, setting.value, dialect, comment_lines: 1)
-  )
-  if is_safe { above } else { none }
+// Says whether every dialect reads the text as just this setting, below any comment that it has.
+fn is_spelling(text: Str, setting: Setting, dialects: [Dialect]) -> Bool {
+  comment_lines = if text.starts_with("#") { 1 } else { 0 }
+  dialects.all(dialect => reads_back(text, setting.name, setting.value, dialect, comment_lines))
 }
 
 spec fn spells(text: Text, setting: Setting, dialects: [Dialect]) -> Bool {
@@ -71,6 +79,7 @@ spec fn spells(text: Text, setting: Setting, dialects: [Dialect]) -> Bool {
 spec fn has_comment(spelling: Text, comment: Text) -> Bool {
   spelling.starts_with(comment)
     or (spelling.size > 0 and spelling.bytes[..spelling.size - 1].ends_with(comment))
+    or (spelling.ends_with("\r\n") and spelling.bytes[..spelling.size - 2].ends_with(comment))
 }
 
 fn is_acceptable(

@@ -1,4 +1,4 @@
-import envfiles { Change, ChangeKind, Dialect, Variables, rewrite }
+import envfiles { Change, ChangeKind, Dialect, Variables, compare, rewrite }
 import envfiles/presets
 
 // A damaged copy of a test's input can double a value on every line.
@@ -12,6 +12,12 @@ pub fn shown(text: Str, dialect: Dialect, variables: Variables = Map()) -> Text 
 
 pub fn variables(pairs: [(Str, Str)]) -> Variables {
   Map.of(pairs, ((name, value)) => (copy name, copy value))
+}
+
+// Returns the spelling of each rival of the first disagreement.
+pub fn spellings(text: Str, dialects: [Dialect]) -> List<Text?> {
+  compare(text, dialects, max_total_size: test_limit).disagreements[0].rivals
+    .map(rival => rival.spelling)
 }
 
 // Returns the new text and its changes, or none if there are obstacles.

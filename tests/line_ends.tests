@@ -1,8 +1,8 @@
 // How the lines that are newly written end.
 
-import envfiles { Change, Dialect }
+import envfiles { Change, Dialect, compare }
 import envfiles/presets { docker, python_dotenv, shell }
-import ./helpers { kinds, outcome, rewritten, variables }
+import ./helpers { kinds, outcome, rewritten, spellings, variables }
 
 fn for_docker(text: Str) -> Text? { rewritten(text, python_dotenv, [docker]) }
 
@@ -85,4 +85,60 @@ test "a comment moves above to make room for the CR" {
 
 test "a CR that the source keeps stays in the value" {
   expect rewritten("A=1\r\n", shell, [python_dotenv]) == "A=\"1\\r\"\r\n"
+}
+
+test "a rival's spelling keeps its CR LF, and the report doesn't show it" {
+  text = "PORT=80\r\nREGION=\"eu\" # r\r\n"
+  comparison = compare(text, [docker, python_dotenv])
+  [disagreement] = comparison.disagreements else panic("there's one")
+  rival = disagreement.rivals[1]
+  expect disagreement.line == 2 and rival.spelling == "# r\r\nREGION=eu\r\n"
+
+  mended = "PORT=80\r\n# r\r\nREGION=eu\r\n"
+  expect disagreement.mend(text, rival) == mended
+  expect compare(mended, [docker, python_dotenv]).is_clean()
+  expect comparison.report() == """
+    line 2: REGION="eu" # r<CR>
+      docker: REGION is «"eu" # r»
+        no spelling was found for all
+      python-dotenv: REGION is «eu»
+        for all, write: # r
+          and below it: REGION=eu
+    portable: PORT
+    """
+}
+
+test "a spelling with no file ends in LF" {
+  expect envfiles.spell("REGION", "eu", [docker, python_dotenv]) == "REGION=eu\n"
+}
+
+test "a spelling goes by its statement's last line, or else the line above" {
+  dialects = [python_dotenv, Dialect { ..python_dotenv, allows_export: false }]
+  expect spellings("export A='a\nb' # c\r\n", dialects)[0] == "A='a\r\nb' # c\r\n"
+  expect spellings("export A='a\r\nb'\n", dialects)[0] == "A='a\nb'\n"
+  expect spellings("#\r\nexport A=1", dialects)[0] == "A=1\r\n"
+  expect spellings("export A='a\r\nb'", dialects)[0] == "A='a\nb'\n"
+}
+
+test "a spelling ends in LF if a dialect would keep the CR, or has no room for it" {
+  expect spellings("A=1\r\n", [python_dotenv, shell])[0] == "A=1\n"
+  expect spellings("A=a b # c\r\n", [python_dotenv, shell])[0] == "A='a b' # c\r\n"
+
+  // Docker's longest line has 65,535 bytes.
+  value = "x".repeat(65_532)
+  expect spellings("A='{value}'\r\n", [python_dotenv, docker])[0] == "A={value}\r\n"
+  expect spellings("A='{value}x'\r\n", [python_dotenv, docker])[0] == "A={value}x\n"
+}
+
+test "a report still shows a CR that's part of a spelling's value" {
+  plain = Dialect { name: "plain" }
+  expect compare("A='1'\r\n", [shell, plain]).report().contains("for all, write: A=1<CR>\n")
+
+  unexporting = Dialect { ..shell, allows_export: false }
+  expect compare("export A='a\r\nb' # c\r\n", [shell, unexporting])
+    .report()
+    .contains("for all, write: A='a<CR>\n      and below it: b' # c\n")
+  expect compare("export A=1\r # c\r\n", [shell, unexporting])
+    .report()
+    .contains("for all, write: A=1<CR> # c\n")
 }

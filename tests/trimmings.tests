@@ -1,12 +1,6 @@
 import envfiles { Dialect, compare, examine }
 import envfiles/presets { docker, python_dotenv, shell }
-import ./helpers { Fragment, Readers, Value, Wrapper, dialects_of, joined, test_limit, variables }
-
-// Returns the spelling of each rival of the first disagreement.
-fn spellings(text: Str, dialects: [Dialect]) -> List<Text?> {
-  compare(text, dialects, max_total_size: test_limit).disagreements[0].rivals
-    .map(rival => rival.spelling)
-}
+import ./helpers { Fragment, Readers, Value, Wrapper, dialects_of, joined, spellings, variables }
 
 test "a spelling keeps the export and the comment" {
   expect spellings("export B=two words # note\n", [shell, python_dotenv])
