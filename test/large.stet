@@ -29,6 +29,10 @@ fn main() {
   check("open references", "A={`${A:-`.repeat(200_000)}\n", all, 1, 0)
   check("deep defaults", "A={`${A:-`.repeat(200_000)}{"\}".repeat(200_000)}\n", all, 1, 0)
 
+  windows = numbered("'value' #a\r")
+  check("CR LF", windows, [docker, python_dotenv], 50_000, 0)
+  check("CR LF that the shell would keep", windows, all, 50_000, 0)
+
   // Each mark opens a quote, which every later mark fails to close.
   quote = Quote { mark: :double, style: Style { escapes_anything: true }, is_multiline: true }
   joining = Dialect {

@@ -29,6 +29,10 @@ fn main() {
   check("flattened references", "A=1\n" + numbered(`"$A/b"`), shell, all, 50_000, 0)
   check("no spelling", "A=1\n" + numbered(`"$A's \$5"`), shell, all, 0, 50_000)
 
+  windows = numbered("'value' #a\r")
+  check("CR LF", windows, python_dotenv, [docker], 50_000, 0)
+  check("CR LF that the shell would keep", windows, python_dotenv, all, 50_000, 0)
+
   references = "A=1\nB=\"{"$A/".repeat(330_000)}\"\n"
   check("many references", references, shell, both, 1, 0)
   check("too long for docker", references, shell, [docker], 0, 1)

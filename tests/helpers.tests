@@ -110,3 +110,29 @@ pub fn file_of(lines: Lines) -> Text {
     .map(((start, wrapper, value)) => "{start.text}{wrapper.text}{joined(value)}{wrapper.text}\n")
     .join("")
 }
+
+// Ends line i in CR LF if bit i of `pattern` is set, and repeats that every eight lines.
+pub fn with_line_ends(text: Str, pattern: u8) -> Text {
+  var mixed = ""
+  for index, line in text.split_inclusive('\n').list() {
+    mixed.add(if ((pattern >> (index % 8)) & 1) == 1 { line.replace("\n", "\r\n") } else { line })
+  }
+
+  mixed
+}
+
+// Checks the line ends of what replaces `old_text`, which came below `above` in its file. `works`
+// says whether every reader would get the intended meaning from some text in that place.
+pub fn check_line_ends(above: Str, old_text: Str, new_text: Str, works: fn(Str) -> Bool) {
+  expect new_text.ends_with("\n")
+
+  // A CR is only part of a line end if the meaning doesn't need it.
+  ends_in_cr_lf = new_text.strip_suffix("\r\n") is some(body) and works("{body}\n")
+  deciding = if old_text.ends_with("\n") { old_text } else { above }
+  if ends_in_cr_lf {
+    expect deciding.ends_with("\r\n") and new_text.count("\r\n") == new_text.count("\n")
+  } else {
+    expect not (new_text.starts_with("#") and new_text.cut('\n').0.ends_with("\r"))
+    if deciding.ends_with("\r\n") { expect not works(new_text.replace("\n", "\r\n")) }
+  }
+}

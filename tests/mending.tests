@@ -1,7 +1,9 @@
 import envfiles { Dialect, Disagreement, Meaning, Reading, Rival, Variables, compare, examine }
 import envfiles/dialects { References }
 import envfiles/presets { docker, python_dotenv, shell }
-import ./helpers { Lines, Readers, dialects_of, file_of, test_limit, variables }
+import ./helpers {
+  Lines, Readers, check_line_ends, dialects_of, file_of, test_limit, variables, with_line_ends,
+}
 
 // A shell that runs with "set -u".
 const strict_shell = Dialect {
@@ -144,6 +146,16 @@ fn check_mended(before: Reading, after: Reading, line: Int, rival: Rival, releas
   }
 }
 
+fn check_spelling_ends(text: Str, line: Int, rival: Rival, dialects: [Dialect]) {
+  lines = text.split_inclusive('\n').list()
+  check_line_ends(
+    lines[..line - 1].join(""),
+    lines[line - 1..].first_items(rival.line_count).join(""),
+    rival.spelling else panic("there's no spelling"),
+    other => dialects.all(dialect => examine(other, dialect).lines.has(rival.meaning)),
+  )
+}
+
 // Puts each spelling in the file, and then one for every disagreement together.
 fn check_spellings(text: Str, dialects: [Dialect]) {
   given = variables([("A", "given")])
@@ -152,6 +164,7 @@ fn check_spellings(text: Str, dialects: [Dialect]) {
   for disagreement in reverse comparison.disagreements {
     for rival in disagreement.rivals {
       mended = disagreement.mend(text, rival) else continue
+      check_spelling_ends(text, disagreement.line, rival, dialects)
       end = disagreement.line - 1 + rival.line_count
       var released = 0
       while comparison.readings.any(each => each.lines.get(end + released) is some(:continues(_))) {
@@ -180,8 +193,9 @@ fn check_spellings(text: Str, dialects: [Dialect]) {
   }
 }
 
-test "every suggestion works where it's put" (lines: Lines, readers: Readers) {
+test "every suggestion works where it's put" (lines: Lines, line_ends: u8, readers: Readers) {
   check_spellings(file_of(lines), dialects_of(readers))
+  check_spellings(with_line_ends(file_of(lines), line_ends), dialects_of(readers))
 }
 
 test "a comment keeps a mark that didn't close an earlier quote" {

@@ -3,7 +3,9 @@
 import envfiles { Change, Dialect, Meaning, Obstacle, Variables, compare, examine, rewrite, spell }
 import envfiles/dialects { Quote, References, Style }
 import envfiles/presets { docker, python_dotenv, shell }
-import ./helpers { Lines, Reader, Readers, dialects_of, file_of, variables }
+import ./helpers {
+  Lines, Reader, Readers, check_line_ends, dialects_of, file_of, variables, with_line_ends,
+}
 
 data Job { source: Dialect, targets: List<Dialect>, given: Variables }
 
@@ -44,12 +46,19 @@ fn Job.check_done(self, text: Str, new_text: Str, changes: [Change]) {
     return
   }
 
-  var so_far = "", meanings = List<Meaning>(), seen = copy @given, changed = List<Int>()
+  var above = "", so_far = ""
+  var meanings = List<Meaning>(), seen = copy @given, changed = List<Int>()
   for statement in @statements(text) {
     meanings.push(statement.meaning)
     can_stay = @is_read_as(so_far + statement.text, meanings)
     if changes.first_where(change => change.line == statement.line) is some(change) {
-      expect not can_stay and change.old_text == statement.text and change.new_text.ends_with("\n")
+      expect not can_stay and change.old_text == statement.text
+      check_line_ends(
+        above,
+        statement.text,
+        change.new_text,
+        other => @is_read_as(so_far + other, meanings),
+      )
       @check_nothing_lost(change, statement.meaning, seen)
       changed.push(change.line)
       so_far.add(change.new_text)
@@ -59,6 +68,7 @@ fn Job.check_done(self, text: Str, new_text: Str, changes: [Change]) {
       so_far.add(statement.text)
     }
 
+    above.add(statement.text)
     if statement.meaning is :sets(setting) { seen[setting.name] = setting.value }
     if statement.meaning is :clears(name) { seen[name] = "" }
   }
@@ -69,10 +79,12 @@ fn Job.check_done(self, text: Str, new_text: Str, changes: [Change]) {
 // `seen` is what the statement's references see.
 fn Job.check_nothing_lost(self, change: Change, meaning: Meaning, seen: Variables) {
   // A reader with no trailing comments may just ignore what follows a quote.
-  is_comment = change.old_text.ends_with(" #memo.\n")
+  is_comment = change.old_text.replace("\r\n", "\n").ends_with(" #memo.\n")
     and not (meaning is :sets(setting)
       and (setting.value.contains("memo") or @source.trailing_comments is :never))
-  if is_comment { expect change.new_text.contains("#memo.\n") }
+  if is_comment {
+    expect change.new_text.replace("\r\n", "\n").contains("#memo.\n")
+  }
 
   // A value refers to a name if it follows that name's value.
   for name in ["A", "B", "C"] {
@@ -142,6 +154,7 @@ fn Job.check(self, whole: Str) {
 test "a rewrite keeps its rules, in any dialects" (
   lines: Lines,
   has_comments: Bool,
+  line_ends: u8,
   source: Reader,
   targets: Readers,
 ) {
@@ -151,8 +164,10 @@ test "a rewrite keeps its rules, in any dialects" (
     given: variables([("A", "given")]),
   }
 
-  text = file_of(lines)
-  job.check(if has_comments { text.replace("\n", " #memo.\n") } else { text })
+  plain = file_of(lines)
+  text = if has_comments { plain.replace("\n", " #memo.\n") } else { plain }
+  job.check(text)
+  job.check(with_line_ends(text, line_ends))
 }
 
 test "a rewrite keeps its rules in each short file of awkward lines" {
@@ -190,6 +205,28 @@ test "a rewrite keeps its rules in each short file of awkward lines" {
   for first in lines {
     for second in lines {
       for third in lines { job.check("{first}\n{second}\n{third}") }
+    }
+  }
+}
+
+test "a rewrite keeps its rules in each short file, however its lines end" {
+  set_time_limit(120s)
+  targets: List<Dialect> = match each(0..4) {
+    0 => [shell, python_dotenv]
+    1 => [docker]
+    2 => [python_dotenv]
+    else => [Dialect { ..python_dotenv, allows_export: false, max_line_size: 10 }]
+  }
+
+  job = Job { source: each(shell, docker, python_dotenv), targets, given: variables([("A", "x")]) }
+  lines = [`A="1"`, "export B=2 #memo.", `C="${A}"`, "export B='a\nb'", "export A", "A", ""]
+  for first in lines {
+    for second in lines {
+      for line_ends in 0..16 {
+        for last in ["", "\n"] {
+          job.check(with_line_ends("{first}\n{second}{last}", u8(line_ends)))
+        }
+      }
     }
   }
 }

@@ -76,15 +76,17 @@ test "there's no spelling if there's no safe place for the comment or the export
 
 // Checks the spellings of a statement that ends in this note. The note is a comment to a reader
 // whose value doesn't have its words.
-fn check_nothing_lost(prefix: Str, value: Str, note: Str, dialects: [Dialect]) {
-  comparison = compare("{prefix}A={value} {note}\n", dialects)
+fn check_nothing_lost(prefix: Str, value: Str, note: Str, end: Str, dialects: [Dialect]) {
+  comparison = compare("{prefix}A={value} {note}{end}", dialects)
   disagreement = comparison.disagreements.first_where(each => each.line == 1) else return
   for rival in disagreement.rivals {
     spelling = rival.spelling else continue
     :sets(setting) = rival.meaning else panic("only a setting has a spelling")
     is_above = spelling.starts_with("#")
-    above: Str = if is_above { spelling.cut('\n').0 } else { "" }
-    assignment = spelling.trim_prefix("{above}\n")
+    above: Str = if is_above { spelling.lines()[0] } else { "" }
+    is_cr_lf = if is_above { spelling.starts_with("{above}\r") } else { spelling.ends_with("\r\n") }
+    new_end: Str = if is_cr_lf { "\r\n" } else { "\n" }
+    assignment = spelling.trim_prefix("{above}{new_end}")
     for dialect in dialects { expect envfiles.read(spelling, dialect) == [setting] }
 
     // Where a space isn't a blank, the prefix is just part of the name.
@@ -98,7 +100,7 @@ fn check_nothing_lost(prefix: Str, value: Str, note: Str, dialects: [Dialect]) {
         each => each.lines[0] != rival.meaning or each.dialect.trailing_comments is not :never
       )
     if is_comment {
-      expect above.ends_with(note) or spelling.ends_with(" {note}\n")
+      expect above.ends_with(note) or spelling.ends_with(" {note}{new_end}")
     }
 
     expect spelling.count("memo") == setting.value.count("memo") + (if is_comment { 1 } else { 0 })
@@ -111,7 +113,7 @@ fn check_nothing_lost(prefix: Str, value: Str, note: Str, dialects: [Dialect]) {
         or (has_other_start and rival.statement.trim_end_chars("\r").ends_with(above))
 
       // A comment only moves if it has to.
-      beside = "{assignment.trim_suffix("\n")} {above}\n"
+      beside = "{assignment.trim_suffix(new_end)} {above}{new_end}"
       expect dialects.any(dialect => examine(beside, dialect).lines[0] != rival.meaning)
     }
   }
@@ -127,7 +129,10 @@ test "no spelling loses a comment or an export" (
   // A } could close a default in the value, and hide the note there.
   note = "#memo{joined(words.filter(word => word is not :line_feed | :close))}."
   source = "{wrapper.text}{joined(value)}{wrapper.text}"
-  check_nothing_lost(if is_exported { "export " } else { "" }, source, note, dialects_of(readers))
+  prefix = if is_exported { "export " } else { "" }
+  for end in ["\n", "\r\n"] {
+    check_nothing_lost(prefix, source, note, end, dialects_of(readers))
+  }
 }
 
 test "no spelling of a short value loses a comment or an export, for the presets" {
@@ -138,11 +143,12 @@ test "no spelling of a short value loses a comment or an export, for the presets
   }
 
   prefix = each("", " export \t")
+  end = each("\n", "\r\n")
   for wrapper in Wrapper.all {
     for first in Fragment.all {
       for second in Fragment.all {
         source = "{wrapper.text}{first.text}{second.text}{wrapper.text}"
-        check_nothing_lost(prefix, source, `#memo: it's "$5" `, dialects)
+        check_nothing_lost(prefix, source, `#memo: it's "$5" `, end, dialects)
       }
     }
   }
