@@ -97,6 +97,13 @@ fn Place.spell_with_references(self, prefix: Str, setting: Setting, pieces: [Pie
 
 // Gives a new assignment, which the targets have accepted, its statement's comment and line end.
 fn Place.finish(self, assignment: Str, statement: Statement, take kind: ChangeKind) -> Verdict {
+  // The line end is never what's in the way.
+  claim if result is :obstructs(_) {
+    every text in layouts_ending_in(:lf, assignment, statement.comment) {
+      not @can_write(text, statement.meaning)
+    }
+  }
+
   for text in layouts(assignment, statement.comment, statement.line_end) {
     if text == assignment or @can_write(text, statement.meaning) { return :becomes(text, kind) }
   }

@@ -56,6 +56,13 @@ fn finish_spelling(
   claim if result is some(spelling) { spells(spelling, setting, dialects) }
   claim if result is some(spelling) and comment is some(kept) { has_comment(spelling, kept) }
 
+  // The line end is never what's in the way.
+  claim if result is none {
+    every text in layouts_ending_in(:lf, assignment, comment) {
+      not is_spelling(text, setting, dialects)
+    }
+  }
+
   for text in layouts(assignment, comment, line_end) {
     if text == assignment or is_spelling(text, setting, dialects) { return text }
   }

@@ -2,7 +2,7 @@
 
 import envfiles { Change, Dialect, compare }
 import envfiles/presets { docker, python_dotenv, shell }
-import ./helpers { kinds, outcome, rewritten, spellings, variables }
+import ./helpers { Fragment, Wrapper, kinds, outcome, rewritten, spellings, variables }
 
 fn for_docker(text: Str) -> Text? { rewritten(text, python_dotenv, [docker]) }
 
@@ -141,4 +141,45 @@ test "a report still shows a CR that's part of a spelling's value" {
   expect compare("export A=1\r # c\r\n", [shell, unexporting])
     .report()
     .contains("for all, write: A=1<CR> # c\n")
+}
+
+// Returns the first dialect's spelling for line 1, with the lines of the report that show it.
+fn offered(text: Str, dialects: [Dialect]) -> (Text, List<Text>)? {
+  comparison = compare(text, dialects)
+  disagreement = try comparison.disagreements.first_where(each => each.line == 1)
+  spelling = try disagreement.rivals[0].spelling
+  report = comparison.report()
+  (spelling, report.lines()[2..2 + spelling.count("\n")].map(line => "{line}"))
+}
+
+test "CR LF costs no short value its rewrite or spelling, and changes only their line ends" {
+  set_time_limit(120s)
+  targets: List<Dialect> = match each(0..4) {
+    0 => [shell]
+    1 => [docker]
+    2 => [docker, shell]
+    else => [Dialect { ..python_dotenv, allows_export: false }]
+  }
+
+  dialects = [python_dotenv] + targets
+  comment = each("", " # c")
+  for wrapper in Wrapper.all {
+    for first in Fragment.all {
+      for second in Fragment.all {
+        line = "export A = {wrapper.text}{first.text}{second.text}.{wrapper.text}{comment}"
+        if outcome("{line}\n", python_dotenv, targets) is some((plain, [change]))
+            and change.old_text == "{line}\n" {
+          (text, changes) = outcome("{line}\r\n", python_dotenv, targets) else panic("it's lost")
+          expect changes[0].kind == change.kind
+          expect text == plain or text == plain.replace("\n", "\r\n")
+        }
+
+        if offered("{line}\n", dialects) is some((plain, shown)) {
+          (spelling, lines) = offered("{line}\r\n", dialects) else panic("it's lost")
+          expect lines == shown
+          expect spelling == plain or spelling == plain.replace("\n", "\r\n")
+        }
+      }
+    }
+  }
 }
