@@ -30,7 +30,7 @@ demo/main.stet is a longer example.
 | `rewrite(text, source, targets, variables)` | A text in which every target finds the source's settings, with its changes, or else every obstacle. `report()` lists either, without values. |
 | `read(text, dialect, variables)` | One dialect's settings, in order. It fails at the first line that it can't read. |
 | `examine(text, dialect, variables)` | One dialect's reading, with its `settings()`, its `problems()` and the meaning of every line. |
-| `spell(name, value, dialects)` | An assignment that they all read as that value, or none. It has no `export` and no comment. |
+| `spell(name, value, dialects)` | An assignment that they all read as that value, or none. It has no `export` and no comment, and ends in LF. |
 
 `variables` is an optional Map, and is all that a reference sees besides earlier lines. References can double a value on every line, so pass `max_total_size` for a file that you don't trust.
 
@@ -67,13 +67,13 @@ CACHE=/home/shop/.cache
 
 **A rewrite holds for the variables that you passed.** With others, the targets may differ from the source again. A flattened value holds what its references expanded to, so the new text and its changes may have your secrets in them.
 
-A statement stays, byte for byte, if every target reads it as the source does, below the new text so far. Otherwise it's a `Change`, with its `line` in the old text, its `old_text`, its `new_text`, which ends in LF, and one of these kinds.
+A statement stays, byte for byte, if every target reads it as the source does, below the new text so far. Otherwise it's a `Change`, with its `line` in the old text, its `old_text`, its `new_text` and one of these kinds.
 
 | Kind | What became of it |
 |-|-|
 | `respelled` | An assignment was spelled for the targets. It keeps its `export` and comment as a spelling does, and its references as `${NAME}` or `${NAME:-default}`. A lone name that inherits counts as a reference to itself. |
 | `flattened(names)` | The same, but some target wouldn't have got the value from its references, so it's now a plain value. |
-| `trimmed` | A blank line became an empty one, or a comment now starts at its `#` and has no final CR. |
+| `trimmed` | A blank line became an empty one, or a comment now starts at its `#` and has no CR before its line end. |
 | `commented_out` | Any other line that sets nothing, such as `export A`, has `# ` in front. |
 
 If some statement can't be rewritten, the result is `:obstructed(obstacles)`, and there's no text. Each `Obstacle` has its `line`, its `name` if it has one, and the first of these reasons that applies. Only the first kind can cause others below it.
@@ -85,6 +85,11 @@ If some statement can't be rewritten, the result is `:obstructed(obstacles)`, an
 | `no_spelling(targets)` | These targets have no spelling for its name and value, even alone. |
 | `no_shared_spelling` | Each target has a spelling, but none suits them all. A file for each would serve. |
 | `no_safe_form` | It can't stay and has no other safe form, as with a line that clears a name. |
+
+## How new lines end
+A change in a rewrite, or a rival's spelling, ends as the last line of the statement that it replaces did, in CR LF or LF. So does each of its lines. A last statement with no line end takes that of the line above it, or LF if there's none. A comparison's report shows a spelling's lines without their line ends.
+
+**Where a reader would misread CR LF, that statement's new lines all end in LF.** The shell takes the CR after `A=1` for part of the value, so a Windows file that's rewritten or mended for it can still have mixed line ends, and converting those to CR LF would break it. A line that has no room for the CR within a reader's limit gets LF too.
 
 ## Dialects
 | Preset | The reader |
@@ -154,6 +159,7 @@ The rest take the parser's word for what each line says, so they stop short of t
 - That the parser follows a dialect's description, and that the presets match the real programs. test/real_readers.py compares them with dash, `bash --posix`, the docker client and python-dotenv, where those are installed, on generated files and on those files once mended or rewritten. It compares values, refusals, the lines that python-dotenv skips, and the order, except for the shell. A file with an unsupported line isn't given to a reader, and is only checked for having one of the known hard forms. A shell may accept a spoiled file that has some other command in it.
 - That a spelling works among the file's other lines, and that `mend` puts it there and never over other lines. In the mended file, each dialect ends up with the chosen value unless a later line sets or clears that name, and none that could use the file refuses it. The statements outside the disputed value stay as they were, though their references see the new value.
 - The rest of a rewrite: that a file which is already read cleanly and alike comes back byte for byte, which statements stay, what the others become, which obstacle each gets, and that the check never fails. The step that respells one assignment is proved to keep the comment that it's given, and to name every reference when it flattens. That a whole rewrite loses no comment, and flattens nothing without saying so, is only tested.
+- Which line end new text gets, and that CR LF never costs a file its rewrite or a rival its spelling. The step that adds a comment and a line end is proved to give up only if LF wouldn't do either.
 - That `TooLarge` only comes once the values pass the limit.
 - Where a comment starts and ends, whether it goes beside the value or above, and that a spelling keeps its `export`.
 - Which lines are refused for a reader's own name, and that no value rests on one.
