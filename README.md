@@ -138,28 +138,39 @@ These lists are the limit: any other name, such as `BASH_VERSION`, is taken to b
 ## What's proved
 These hold for any text, dialects and variables.
 - Every call finishes, and none panics, unless memory runs out or you give `compare` no dialects or `rewrite` no targets.
-- The values that a reading's lines set come to at most `max_total_size` bytes.
+- If you pass `max_total_size`, the values that a reading's lines set come to at most that many bytes. Otherwise there's no limit.
 - No spelling is offered for a name that one of the dialects reserves.
-- Every dialect numbers the lines alike. Reading can't reach the environment, or anything else outside.
+- Every dialect finds the same number of lines. Reading can't reach the environment, or anything else outside.
 
-The rest take the parser's word for what each line says, so they stop short of the real programs.
+The rest are about this package's own reading of each line, with the variables that you passed. How it parses a line and expands its references is only tested, so the real programs may still differ. Below, a line *spoils* the file if it's unsupported, or if it makes a reader refuse the whole file.
+
+**Reading**
+- A reference sees only earlier lines and your variables.
+- A reading has each name once, in the order that the file first sets it, with the last value that it was given. A name that ends up cleared is left out.
+- A reading's problems are exactly the lines that its dialect refuses. `read` never succeeds if there's such a line, and never blames any other.
+
+**Comparing**
 - A setting is portable exactly when every dialect ends up with that value for it, and no line spoils the file for any of them. It's blocked exactly when they all have that value, and some line does spoil it.
 - A line is listed as a disagreement exactly when two dialects differ in what it sets or clears, or in whether they can read it. It's shown with its own text, and each dialect is named in a rival that has its meaning.
 - A line is listed as unreadable exactly when every dialect refuses it.
-- A comparison is clean exactly when no line is of either kind. Then no dialect refuses any line, and every setting that any of them has is portable.
-- A line's meaning is worked out from its own statement, the earlier lines and your variables alone.
-- A reading has each name once, in the order that the file first sets it, with the last value that it was given. Its problems are just its refused lines. `read` never succeeds past one, and never blames a line that isn't one.
-- A spelling is only offered where every dialect starts a statement. The lines that it replaces are the whole statement for one of its rival's dialects, and reach no further for any of them.
-- If each of a rival's dialects finds a trailing comment, its spelling begins or ends with one of those.
-- A rewrite gives no text if the source can't read some line, and each such line is an obstacle with the source's reason. Changes and obstacles come in line order, with at most one for a line, and a rewrite with no text has at least one obstacle.
+- A comparison is clean exactly when it has no disagreement and no unreadable line. Then no dialect refuses any line, and every setting that any of them has is portable.
 
-**Checked on every call:** a spelling is parsed in every dialect before it's offered. It's proved that none skips this check, and that one from `spell`, read by itself, sets just that value, whatever the variables are. A rewritten text is read back in every target before it's returned, and it's proved that each of them reads it without a problem and gets just the source's settings, in order. If that check ever failed, which would be a fault in this package, the call would fail with `FailedCheck`.
+**Spelling and rewriting**
+- No spelling is offered for a line that some dialect takes as part of an earlier value.
+- A rival's spelling stands for one whole statement. If that rival's dialects end the statement at different lines, it stands for the shortest.
+- A rival's spelling keeps the statement's trailing comment, if all of that rival's dialects take it for a comment. Otherwise the comment can be lost.
+- If the source can't read some line, a rewrite gives no text, and that line is an obstacle with the source's reason.
+- Changes and obstacles come in line order, with at most one for a line. A rewrite with no text has at least one obstacle.
+
+**Checked on every call.** It's proved that these two checks are never skipped, but not that a spelling or a rewrite is found whenever there is one.
+- Before a spelling is offered, every dialect parses it by itself, without the rest of the file. So one from `spell` is proved to set just that value when it's read alone, whatever the variables are.
+- Before a rewritten text is returned, every target reads it back. So each is proved to read it without a problem, and to get just the source's settings, in order. If this check ever failed, which would be a fault in this package, the call would fail with `FailedCheck`.
 
 ## What's only tested
 - That the parser follows a dialect's description, and that the presets match the real programs. test/real_readers.py compares them with dash, `bash --posix`, the docker client and python-dotenv, where those are installed, on generated files and on those files once mended or rewritten. It compares values, refusals, the lines that python-dotenv skips, and the order, except for the shell. A file with an unsupported line isn't given to a reader, and is only checked for having one of the known hard forms. A shell may accept a spoiled file that has some other command in it.
 - That a spelling works among the file's other lines, and that `mend` puts it there and never over other lines. In the mended file, each dialect ends up with the chosen value unless a later line sets or clears that name, and none that could use the file refuses it. The statements outside the disputed value stay as they were, though their references see the new value.
-- The rest of a rewrite: that a file which is already read cleanly and alike comes back byte for byte, which statements stay, what the others become, which obstacle each gets, and that the check never fails. The step that respells one assignment is proved to keep the comment that it's given, and to name every reference when it flattens. That a whole rewrite loses no comment, and flattens nothing without saying so, is only tested.
-- Which line end new text gets, and that CR LF never costs a file its rewrite or a rival its spelling. The step that adds a comment and a line end is proved to give up only if LF wouldn't do either.
+- The rest of a rewrite: that a file which is already read cleanly and alike comes back byte for byte, which statements stay, what the others become, which obstacle each gets, and that the check never fails. It's proved that respelling one assignment keeps the comment that was found for it, and that a value which it reports as flattened names all of its references. That a whole rewrite loses no comment, and flattens nothing without saying so, is only tested.
+- Which line end new text gets, and that CR LF never costs a file its rewrite or a rival its spelling. It's proved that the last step of writing an assignment, which adds its comment and line end, tries LF before it gives up.
 - That `TooLarge` only comes once the values pass the limit.
 - Where a comment starts and ends, whether it goes beside the value or above, and that a spelling keeps its `export`.
 - Which lines are refused for a reader's own name, and that no value rests on one.
