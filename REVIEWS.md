@@ -56,3 +56,74 @@ Each was seen. The documents allow for most of them, but they could hurt a user.
 8. **A megabyte can take longer than README.md's 15 seconds.** 31,000 quoted passwords, each of two
    backslashes and 20 different punctuation marks, took 41 s to compare for the three presets, and
    28 s to rewrite. A megabyte of `"it's $5"` lines took 12 s to compare.
+
+## 2027-01-08, at ec47f71
+The code is as it was for the review above, so its bug and gaps still stand. I tried what it hadn't:
+- Custom dialects by hand, against what dialects.stet says of their fields. Both bugs came from
+  that, and neither affects a preset.
+- 68,000 generated, mended and rewritten files, with HOME set, a UTF-8 locale, tildes, nested defaults
+  and CR LF. Of those, 5,700 went to the real docker client, 48,000 to dash, bash and `bash --posix`,
+  and 67,000 to python-dotenv. All of them matched.
+- The ticket's two rules, against a build of a3c631c. 96,000 files with no CR got the same answers,
+  and with CR LF none of them lost a rewrite or a spelling.
+- Mending every line for one reader, from the last up, 170,000 times. That never changed the reader's
+  settings, or made any reader refuse the file. Rewriting 73,000 rewritten files changed none.
+- README.md's examples, from a project that added the package, and 24 shapes of very large input.
+
+### Bug 1: a dialect's `unsupported` characters are ignored at a `$`, if it has references
+This reader expands `${NAME}`, and does something else with any other `$`, such as running `$(...)`.
+```stet
+ours = Dialect {
+  name: "ours",
+  unquoted: Style { expands: true, unsupported: ['$', '%'] },
+  quotes: [Quote { mark: :single }],
+}
+```
+Compare `NOW=$(date)` for `ours` and `python_dotenv`, with no variables.
+- **The right answer:** line 1 is unsupported for `ours`, and nothing is portable. dialects.stet says
+  that these characters "make the reader do something that this package can't follow", and rules 1
+  and 6 in NOTES.md rule out a guess. That's the answer with `expands: false`, and for `C=50%`.
+- **What it did:** the comparison is clean, and reports "portable: NOW". So it does for
+  `DIR=$HOME/x`, and for `B=${FILE%.txt}`, where the `%` is passed over too.
+- It also writes such lines. `spell("PW", "x$(id)", [ours, python_dotenv])` gives `PW=x$(id)`, and so
+  does a rewrite of `PW="x$(id)"` from python-dotenv for `ours`. That reader would run part of the
+  password, against rules 3 and 9. `PW='x$(id)'` is safe, and is what `expands: false` gets.
+
+### Bug 2: a comment after a lone name spoils the file, with the default `spaces`
+Compare this for `Dialect { name: "launcher", lone_name: :inherits, trailing_comments: :after_space }`,
+with TOKEN passed as `t`.
+```
+PORT=80 # web
+TOKEN # from CI
+```
+- **The right answer:** PORT and TOKEN are portable. dialects.stet says that unless
+  `trailing_comments` is `never`, "a # after a lone name" is a comment. It says of `spaces: :kept` only
+  that spaces are part of a value and can't come before an `=`, and line 2 has neither. With
+  `spaces: :trimmed` both are portable.
+- **What it did:** it refuses line 2, as "the line doesn't start with a valid name and =", so nothing
+  is portable, and a rewrite for docker is obstructed. `:after_value` and `:anywhere` refuse such a
+  line too, and `export A # c` is refused where `export` is allowed.
+
+### More gaps for the owner to decide
+Each was seen, and the documents allow for it. The worst is first.
+1. **A rewrite can turn an override into a constant, and only say "respelled".** For docker,
+   `LOG=info` and then `LOG` is a default that the environment overrides. With LOG passed as `info`,
+   the rewrite for the shell and python-dotenv ends in `LOG=${LOG}`, which sees the line above. Run
+   with `LOG=debug`, docker gets `debug` from the old file, and both others get `info` from the new.
+   If the passed value differs from the default, the change is reported as flattened.
+2. **The report doesn't say when a spelling needs LF.** For the shell and python-dotenv, `A='a b'`
+   with CR LF gets "for all, write: A='a b'", which looks like the line that's there. Typed into a
+   Windows file, it still gives the shell a CR. Only `mend` and the `spelling` field have the LF.
+3. **Some references can't be described, and are called portable.** With `forms: :braced_or_bare`,
+   defaults and `doubles_dollar`, `${PORT-80}` is empty, `${U:-${V}}` is `${V}` and `${U:-$$5}` is `$$5`.
+   python-dotenv agrees, so all three are portable, though a reader with those features may well
+   mean `80`, V's value and `$5`.
+4. **`export TOKEN` is commented out for docker,** even if TOKEN is passed. The shell's programs had
+   TOKEN, and the container won't, though a lone `TOKEN` would pass it on. The report only says
+   "line 1: commented out".
+5. **A spelling can rest on a command that wasn't followed.** After `A=1` and `B=x; unset A`, the
+   shell's spelling for `C=$A` is `C=1`, where dash gives an empty value. Line 2 is reported.
+6. **Two jobs on a megabyte are slow.** Mending 50,000 lines like `NAME_1="value"` from the last up
+   took 51 s, where a rewrite took 0.2 s. And `max_total_size` bounds the time only loosely, since
+   refused lines are free: with a limit of 10 MB, the shell took 21 s to read a megabyte that doubles
+   A 20 times and then repeats `B=$A$A$A$A$A$UID`.
