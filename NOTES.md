@@ -1,10 +1,7 @@
 # Notes
 
 ## Open questions
-- What should new text end in when a reader would misread CR LF? The shell takes the CR of `A=1` for
-  part of the value, and a CR can make a line too long for docker. Rules 3, 9 and 12 come first, so
-  all of that statement's new lines end in LF, and such a file still comes back with mixed line
-  ends. A value isn't quoted differently or flattened, nor a comment added, to make CR LF work.
+There are none.
 
 ## Rules that must always hold
 1. If I'm told that a setting is portable, every one of my readers gives it that same value.
@@ -56,6 +53,8 @@
   reference holds what that expanded to, which may come from the caller's variables.
 - For a last statement with no line end, the line above it is the one above its first line, as the
   old text has it. A CR with no LF after it isn't a line end.
+- Where a reader would misread CR LF, that statement's new lines end in LF. A value isn't quoted
+  differently or flattened, nor a comment added, to make CR LF work.
 - A comment moves above its assignment if the line has no room for both it and the CR.
 - A spelling's value is quoted if its `export` calls for that, as in `export A='{a,b}'`. If the
   `export` makes the line too long for a reader, there's no spelling.
