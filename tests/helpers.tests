@@ -1,8 +1,11 @@
-import envfiles { Change, ChangeKind, Dialect, Variables, compare, rewrite }
+import envfiles { Change, ChangeKind, Dialect, Obstacle, Variables, compare, rewrite }
 import envfiles/presets
 
 // A damaged copy of a test's input can double a value on every line.
 pub const test_limit = 1_000_000
+
+// Ends each line in a line feed.
+pub fn file(lines: [Str]) -> Text { lines.map(line => "{line}\n").join("") }
 
 // Reads a file, and returns its settings in the form "A=<1> B=<2>".
 pub fn shown(text: Str, dialect: Dialect, variables: Variables = Map()) -> Text {
@@ -48,6 +51,15 @@ pub fn kinds(
   given: Variables = Map(),
 ) -> List<(Int, ChangeKind)>? {
   (try outcome(text, source, targets, given)).1.map(change => (change.line, change.kind))
+}
+
+pub fn obstacles(
+  text: Str,
+  source: Dialect,
+  targets: [Dialect],
+  given: Variables = Map(),
+) -> List<Obstacle> {
+  if rewrite(text, source, targets, given, test_limit) is :obstructed(found) { found } else { [] }
 }
 
 // Random text seldom has anything that a dialect cares about, so tests build theirs from these.

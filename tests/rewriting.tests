@@ -1,21 +1,9 @@
 import envfiles { Change, Dialect, Obstacle, TooLarge, Variables, compare, rewrite }
 import envfiles/dialects { Quote, Style }
 import envfiles/presets { docker, python_dotenv, shell }
-import ./helpers { kinds, outcome, rewritten, test_limit, variables }
+import ./helpers { file, kinds, obstacles, outcome, rewritten, test_limit, variables }
 
 const all_three: List<Dialect> = [shell, docker, python_dotenv]
-
-// Ends each line in a line feed.
-fn file(lines: [Str]) -> Text { lines.map(line => "{line}\n").join("") }
-
-fn obstacles(
-  text: Str,
-  source: Dialect,
-  targets: [Dialect],
-  given: Variables = Map(),
-) -> List<Obstacle> {
-  if rewrite(text, source, targets, given, test_limit) is :obstructed(found) { found } else { [] }
-}
 
 test "a file that's read alike comes back byte for byte" {
   text = "  A=1\n\n#c\nB=x/y"
