@@ -21,6 +21,8 @@ There are none.
 10. A file that the source and targets already read cleanly and alike is rewritten byte for byte.
 11. A rewrite never loses a comment, and never flattens a reference without telling me.
 12. Keeping my line ends never costs me a rewrite or a spelling that LF would have given me.
+13. Nothing that's portable or newly written has a character where one of my readers doesn't support
+    it.
 
 ## Other rules
 - A file doesn't say which value is intended, so each rival value gets its own spelling, and the
@@ -45,6 +47,9 @@ There are none.
   shell would carry on. A line that's continued outside its value, or an exported name with a
   quote, a backslash, a wildcard, a brace or a reference in it, is unsupported. So is an option to
   `export`, and an unquoted `{a,b}` or `{1..3}` after it, which bash expands and dash doesn't.
+- A style's unsupported characters count whether or not references expand there, even in a
+  reference's name or default. The exceptions are an escaped character, the marks of a reference
+  that the dialect describes, and `$$` where that stands for one `$`.
 - An assignment to a reserved name is blamed on the name even if its value is unsupported too, as in
   `UID=$(id -u)`. A malformed line, such as `UID =1`, keeps its own reason.
 - Clearing a supplied name doesn't give it a value. A reference to one that a spoiling line may have

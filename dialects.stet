@@ -70,7 +70,9 @@ pub data Style {
   expands: Bool = false,
   // Whether a ~ that comes first or after a colon is a home folder. That's reported as unsupported.
   expands_tilde: Bool = false,
-  // Characters that make the reader do something that this package can't follow.
+  // Characters that make the reader do something that this package can't follow. They count even in
+  // a reference's name or default. The exceptions are an escaped character, the marks of a
+  // reference that the dialect describes, and $$ where that stands for one $.
   unsupported: List<Char> = [],
 }
 

@@ -37,11 +37,18 @@ pub fn decode(chars: [Char], style: Style, references: References, edit value: L
       at += 1
     } else if c == '$' and style.expands and (is_shell or open_defaults == 0) {
       (piece, size) = dollar(chars[at..], references, can_close: at < last_brace)
+
+      // The style's list doesn't cover a reference's marks or $$, but does its name or a lone $.
+      if piece.reference() is some(name) {
+        for each in name.chars { check_supported(each, style) }
+      }
+
+      if size == 1 { check_supported(c, style) }
       if piece is :open_default(_) { open_defaults += 1 }
       if piece is :literal(_) { add_char(edit value, '$') } else { value.push(piece) }
       at += size
     } else {
-      if style.unsupported.has(c) { fail :unsupported(c) }
+      check_supported(c, style)
       if c == '~' and style.expands_tilde and starts_path(value) { fail :unsupported(c) }
       add_char(edit value, c)
       at += 1
@@ -61,6 +68,10 @@ pub fn is_identifier(name: [Char]) -> Bool {
 }
 
 pub fn is_identifier_char(c: Char) -> Bool { c is 'a'..='z' | 'A'..='Z' | '0'..='9' | '_' }
+
+fn check_supported(c: Char, style: Style) fails Reason {
+  if style.unsupported.has(c) { fail :unsupported(c) }
+}
 
 fn add_char(edit value: List<Piece>, c: Char) {
   if edit value.last() is some(:literal(text)) {
