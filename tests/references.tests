@@ -1,7 +1,7 @@
-import envfiles { Dialect, Problem, TooLarge }
+import envfiles { Dialect, Problem, Setting, TooLarge }
 import envfiles/dialects { Quote, References, Style }
 import envfiles/presets { docker, python_dotenv, shell }
-import ./helpers { Lines, file_of, shown, test_limit, variables }
+import ./helpers { Lines, file, file_of, shown, test_limit, variables }
 
 fn expanding(references: References) -> Dialect {
   Dialect {
@@ -249,4 +249,28 @@ test "a line gets a value just when it doesn't depend on what an unreadable line
     meaning = envfiles.examine(text, dialect, given).lines[samples.size - 1]
     expect if outcomes[0] == outcomes[1] { meaning == outcomes[0] } else { meaning is :refused(_) }
   }
+}
+
+test "a name that an unreadable line gives a default has no value" {
+  text = file([`URL=http://db:${PORT:=5432}`, `ADDR=db:${PORT}`])
+  comparison = envfiles.compare(text, [shell, python_dotenv], max_total_size: test_limit)
+  expect comparison.disagreements.map(each => each.line) == [1, 2]
+  expect comparison.readings[1].get("ADDR") == "db:"
+  expect comparison.report().contains("shell: it refers to PORT, which an unreadable line may set")
+  expect comparison.blocked == []
+}
+
+test "nor has one that its arithmetic may change" {
+  text = file(["N=1", each("A=$((N+=1))", "A=$((N++))"), `B=${N}`])
+  comparison = envfiles.compare(text, [shell, python_dotenv], max_total_size: test_limit)
+  expect comparison.disagreements.map(each => each.line) == [2, 3]
+  expect comparison.readings[0].lines[2] == :refused(:unknown_reference("N"))
+  expect comparison.blocked == [Setting { name: "N", value: "1" }]
+}
+
+test "a command in a bad assignment isn't followed" {
+  text = file(["N=1", "A=$(date)", `B=${N}`])
+  comparison = envfiles.compare(text, [shell, python_dotenv], max_total_size: test_limit)
+  expect comparison.disagreements.map(each => each.line) == [2]
+  expect comparison.blocked.has(Setting { name: "B", value: "1" })
 }
