@@ -52,6 +52,17 @@ CHOSEN_FILES = [f"A={'x' * size}{end}" for size in (65_533, 65_534) for end in (
     'A="x\\\ny"\nC=3\n', "export *\n", "X=$X\n", "export -n\n", "export A{1,2}\n",
 ]
 
+# These files are unsupported, but run no command, so a shell can safely be given them. The last two
+# lines show what the second has done to N and U.
+SIDE_EFFECT_FILES = [
+    f"N=1\n{start}{mark}x{value}{mark}\nB=$N\nC=$U\n"
+    for start in ("A=", "export A=") for mark in ("", '"') for value in [
+        "${U=2}", "${U:=2}", "${EMPTY:-${U:=2}}", "${N%x}${U:=2}", "${U:=$((N+=1))}", "${N%x}",
+        "$((N = 5))", "$((N <<= 2))", "$((N*=3))", "$((U|=4))", "$((1 + (N -= 1)))",
+        "$((N ? U+=2 : 0))", "$((1))$((N^=2))", "$((N+=1, U+=1))", "$((N++))", "$((--U))",
+    ]
+]
+
 
 def generate(rng):
     def value():
@@ -213,10 +224,30 @@ def compare(reader, cases, path):
     return mismatches
 
 
+def compare_side_effects(command, rows, path):
+    """Prints each value that the package shows below a bad line, but that the shell doesn't have."""
+    mismatches = compared = 0
+    for row in rows:
+        with open(path, "wb") as file:
+            file.write(row["text"].encode())
+        real = read_with_shell(command, path, set())
+        if real is None:
+            continue  # dash lacks some of bash's operators.
+        for name, value in row["answers"][0]["settings"]:
+            if name in ("B", "C"):
+                compared += 1
+                if real[name] != value:
+                    mismatches += 1
+                    print(f"{command[0]}, given {row['text']!r}: {name} is {real[name]!r}, not {value!r}")
+
+    assert compared > len(rows) / 2, f"hardly any values were compared with {command[0]}"
+    return mismatches
+
+
 def main():
     count = int(sys.argv[1]) if len(sys.argv) > 1 else 3000
     rng = random.Random(int(sys.argv[2]) if len(sys.argv) > 2 else 1)
-    files = CHOSEN_FILES + [generate(rng) for _ in range(count)]
+    files = CHOSEN_FILES + [generate(rng) for _ in range(count)] + SIDE_EFFECT_FILES
     logging.disable()
     mismatches = 0
     with tempfile.TemporaryDirectory() as folder:
@@ -230,6 +261,11 @@ def main():
         assert len(rewritten) > len(files) / 5, "hardly any files were rewritten"
         assert [row["text"] for row in rows[:len(files)]] == files
         assert len(rows) > len(files) * 1.2, "hardly any spellings were suggested"
+
+        side_effects = [row for row in rows if row["text"] in SIDE_EFFECT_FILES]
+        for command in (["dash"], ["bash", "--posix"]):
+            if shutil.which(command[0]):
+                mismatches += compare_side_effects(command, side_effects, path)
 
         # Every third mended or rewritten file is enough to keep a run well under a minute.
         rows = rows[:len(files)] + rows[len(files)::3] + rewritten[::3]

@@ -274,3 +274,42 @@ test "a command in a bad assignment isn't followed" {
   expect comparison.disagreements.map(each => each.line) == [2]
   expect comparison.blocked.has(Setting { name: "B", value: "1" })
 }
+
+// A part of a value. The @ stands for a name, and `may_set` says whether the part may set it.
+table Part      | text: Str       | may_set: Bool {
+  word          | "@"             | false
+  reference     | `${@:-1}`       | false
+  command       | "$(@)"          | false
+  not_in_braces | `$@:=1}`        | false
+  assignment    | ";@=1"          | true
+  if_unset      | `${@=1}`        | true
+  if_empty      | `${@:=1}`       | true
+  nested        | `${z:-${@:=1}}` | true
+  sum           | "$((1 + @))"    | true
+  increment     | "$((++@))"      | true
+}
+
+type Parts = List<(Part, Name)> where it.size <= 4
+
+test "a bad assignment leaves in doubt just the names that its parts may set" (
+  parts: Parts,
+  is_quoted: Bool,
+) {
+  var value = "", in_doubt = List<Name>(), is_after_arithmetic = false
+  for (part, name) in parts {
+    value.add(".{part.text.replace("@", "{name.name}_1")}")
+    if part is :sum | :increment { is_after_arithmetic = true }
+    if part.may_set or is_after_arithmetic { in_doubt.push(name) }
+  }
+
+  bad = if is_quoted { "BAD=\"$?\n{value}\"" } else { "BAD=$?{value}" }
+  for name in Name.all {
+    text = "{name.name}_1=old\n{bad}\nSEEN=${name.name}_1"
+    expect envfiles.examine(text, shell).lines.last()
+      == if in_doubt.has(name) {
+        :refused(:unknown_reference("{name.name}_1"))
+      } else {
+        :sets(Setting { name: "SEEN", value: "old" })
+      }
+  }
+}
