@@ -41,8 +41,11 @@ There are none.
 - A reference prefers an earlier line to the caller's variable of that name. A reader that lets the
   environment override the file, as python-dotenv's `load_dotenv` does by default, isn't modeled.
 - A line that spoils the file may have set some names, so a reference to one of those is refused
-  until a later line sets it. For a bad `NAME=...` they're that name and any other before an = in
-  it. Any other such line, like `. ./base.env`, may have set every name.
+  until a later line sets it. For a bad `NAME=...` they're that name, any other before an = in it,
+  the NAME of any `${NAME:=` in it, and every name that's written after a `$((` in it. Any other
+  such line, like `. ./base.env`, may have set every name.
+- An assignment that's only refused for a name that it refers to, as `A=$PWD'B=1'` is, may only have
+  set its own name, since the rest of it was followed.
 - For the shell, any line that isn't one assignment or `export NAME` spoils the file, even if a real
   shell would carry on. A line that's continued outside its value, or an exported name with a
   quote, a backslash, a wildcard, a brace or a reference in it, is unsupported. So is an option to

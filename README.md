@@ -121,7 +121,9 @@ fn main() {
 }
 ```
 
-Nothing is ever run. A line whose effect can't be worked out, such as a shell's `$(date)`, `~/bin` or `${A%x}`, is reported as unsupported, and a reference to a name that it may have set gets no value. While a file has such a line, or one that makes a reader refuse it all, nothing in it is portable, and the settings that otherwise agree are listed as `blocked`. But a command inside a bad assignment, as in `A=1; unset B`, isn't followed, and nor is a here-document. So `blocked`, and the values that are shown for a spoiled file, are only what its other lines say.
+Nothing is ever run. A line whose effect can't be worked out, such as a shell's `$(date)`, `~/bin` or `${A%x}`, is reported as unsupported, and a reference to a name that it may have set gets no value. While a file has such a line, or one that makes a reader refuse it all, nothing in it is portable, and the settings that otherwise agree are listed as `blocked`.
+
+A bad assignment is taken to have set its own name, any other that's written before an `=` in it, the NAME of any `${NAME:=` in it, and every name that's written after a `$((` in it. That's the limit: a command inside it, as in `A=1; unset B`, isn't followed, and nor is a here-document. So `blocked`, and the values that are shown for a spoiled file, are only what its other lines say.
 
 ### A reader's own names
 A dialect can list two kinds of names, which are matched exactly. A name in both is reserved. Of the presets, only the shell has any.
@@ -167,7 +169,7 @@ The rest are about this package's own reading of each line, with the variables t
 - Before a rewritten text is returned, every target reads it back. So each is proved to read it without a problem, and to get just the source's settings, in order. If this check ever failed, which would be a fault in this package, the call would fail with `FailedCheck`.
 
 ## What's only tested
-- That the parser follows a dialect's description, and that the presets match the real programs. test/real_readers.py compares them with dash, `bash --posix`, the docker client and python-dotenv, where those are installed, on generated files and on those files once mended or rewritten. It compares values, refusals, the lines that python-dotenv skips, and the order, except for the shell. A file with an unsupported line isn't given to a reader, and is only checked for having one of the known hard forms. A shell may accept a spoiled file that has some other command in it.
+- That the parser follows a dialect's description, and that the presets match the real programs. test/real_readers.py compares them with dash, `bash --posix`, the docker client and python-dotenv, where those are installed, on generated files and on those files once mended or rewritten. It compares values, refusals, the lines that python-dotenv skips, and the order, except for the shell. A file with an unsupported line is only checked for having one of the known hard forms, except that the shells get a fixed set whose expansions assign names, to check the values that are shown below those. A shell may accept a spoiled file that has some other command in it.
 - That a spelling works among the file's other lines, and that `mend` puts it there and never over other lines. In the mended file, each dialect ends up with the chosen value unless a later line sets or clears that name, and none that could use the file refuses it. The statements outside the disputed value stay as they were, though their references see the new value.
 - The rest of a rewrite: that a file which is already read cleanly and alike comes back byte for byte, which statements stay, what the others become, which obstacle each gets, and that the check never fails. It's proved that respelling one assignment keeps the comment that was found for it, and that a value which it reports as flattened names all of its references. That a whole rewrite loses no comment, and flattens nothing without saying so, is only tested.
 - Which line end new text gets, and that CR LF never costs a file its rewrite or a rival its spelling. It's proved that the last step of writing an assignment, which adds its comment and line end, tries LF before it gives up.

@@ -108,7 +108,23 @@ fn reach_of(source: [Char], assigned: Text?) -> Reach {
     if is_identifier_char(c) { word.push_char(c) } else { word.clear() }
   }
 
-  :names(names)
+  :names(names + set_by_expansions(Text.from_chars(source)))
+}
+
+// Returns the NAME of each ${NAME:=, and every name after a $((, since arithmetic can assign any.
+fn set_by_expansions(source: Str) -> List<Text> {
+  var names = List<Text>()
+  for index, part in source.split_text("$\{").list() {
+    if index > 0 and part.cut_text(":=") is (name, some(_)) { names.push(name) }
+  }
+
+  if source.cut_text("$((").1 is some(rest) {
+    for word in rest.char_list().split_where(c => not is_identifier_char(c)) {
+      if is_identifier(word) { names.push(Text.from_chars(word)) }
+    }
+  }
+
+  names
 }
 
 // Returns the characters that the dialect sees, and an Extent for each line.

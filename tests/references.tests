@@ -313,3 +313,9 @@ test "a bad assignment leaves in doubt just the names that its parts may set" (
       }
   }
 }
+
+test "where a name in braces needn't be an identifier, nor need one that's given a default" {
+  dialect = Dialect { name: "ours", unquoted: Style { expands: true, unsupported: ['$'] } }
+  expect envfiles.examine(file([`A=${a.b:=1}`, `B=${a.b}`]), dialect).lines[1]
+    == :refused(:unknown_reference("a.b"))
+}
