@@ -1,6 +1,7 @@
 // Lines that have a name and no =.
 
-import envfiles { Dialect, Problem }
+import envfiles { Dialect, Problem, examine }
+import envfiles/dialects { LoneName, Names, Quote, Spaces, TrailingComments }
 import envfiles/presets { python_dotenv }
 import ./helpers { file, kinds, rewritten, shown, variables }
 
@@ -21,4 +22,31 @@ test "nothing else can follow a name and a space there" {
   expect shown(each("TOKEN =1\n", "TOKEN \n"), launcher, variables([
     ("TOKEN", "t"),
   ])) fails Problem { line: 1, reason: :bad_name }
+}
+
+test "a trailing comment never changes what a statement does, or why it's refused" {
+  dialect = Dialect {
+    name: "commenting",
+    names: each(Names.all),
+    allows_export: each(false, true),
+    lone_name: each(LoneName.all),
+    spaces: each(Spaces.all),
+    blanks: [' ', '\t', '\u{a0}'],
+    trailing_comments: each(TrailingComments.after_space, :after_value, :anywhere),
+    quotes: [Quote { mark: :single }],
+  }
+
+  given = variables([("A", "given")])
+  for prefix in ["", " ", "export "] {
+    for statement in ["A", "B", "A=1", "A='1 #2'", "A =1", "A= 1", "a.b"] {
+      alone = examine("{prefix}{statement}\nC=2", dialect, given).lines
+      for comment in [" #", " # note", "\t\u{a0} #=1"] {
+        expect examine("{prefix}{statement}{comment}\nC=2", dialect, given).lines == alone
+      }
+    }
+  }
+
+  // It's only a comment in a dialect that has them.
+  plain = Dialect { ..dialect, trailing_comments: :never }
+  expect examine("A # note", plain, given).lines == [:refused(:bad_name)]
 }
