@@ -66,6 +66,9 @@ There are none.
 - A comment moves above its assignment if the line has no room for both it and the CR.
 - A spelling's value is quoted if its `export` calls for that, as in `export A='{a,b}'`. If the
   `export` makes the line too long for a reader, there's no spelling.
+- Where a dialect has trailing comments, a name that's followed by spaces and a comment is a lone
+  name, whatever its rule for spaces. One that keeps spaces refuses anything else after a name and
+  a space, even the end of the line.
 - Where a dialect with trailing comments ignores the text after a closing quote, the first # there
   starts one. If a rival's dialects start the comment at different places, the shortest is kept.
 - No spelling is offered for a line that some dialect takes as part of an earlier value, and none

@@ -168,7 +168,10 @@ fn Scanner.statement(edit self) -> Line fails Reason {
 
   name = @name(is_exported)
   name_end = @at
-  if @dialect.spaces is not :kept { @skip_blanks() }
+  @skip_blanks()
+
+  // Where spaces are kept, only a comment can follow one here.
+  if @dialect.spaces is :kept and not @is_at_comment() { @at = name_end }
   if @peek() == '=' {
     @assigned = name
     if @at > name_end and @dialect.spaces is :end_value { fail :misplaced_space }
