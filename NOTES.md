@@ -1,7 +1,9 @@
 # Notes
 
 ## Open questions
-There are none.
+- After `A=${HOME}`, with no HOME, can the shell's `B=${A:-d}` be flattened to `B=d`? The default is
+  A's and not HOME's, and it's only used because HOME is missing. So it's taken to rest on HOME, and
+  is an obstacle.
 
 ## Rules that must always hold
 1. If I'm told that a setting is portable, every one of my readers gives it that same value.
@@ -23,6 +25,7 @@ There are none.
 12. Keeping my line ends never costs me a rewrite or a spelling that LF would have given me.
 13. Nothing that's portable or newly written has a character where one of my readers doesn't support
     it.
+14. No flattened value rests on an unset name with no default.
 
 ## Other rules
 - A file doesn't say which value is intended, so each rival value gets its own spelling, and the
@@ -98,8 +101,11 @@ There are none.
   `A="hi ${B}"` and not `A=hi\ ${B}`.
 - A name that a line has cleared counts as empty, so a reference to it can be flattened.
 - A flattened change names every reference that it lost, even one in a default that wasn't used.
-- Only a value's own references are checked before it's flattened. If `A=$HOME/x` keeps its
-  reference and HOME wasn't passed, a later value that refers to A can still be flattened, with `/x`.
+- A value rests on a name through any chain of earlier lines that stay or are respelled. Only the
+  latest earlier line that sets or clears a name counts, and an unused default doesn't. The obstacle
+  names the first unset name that expanding the value would meet.
+- A comparison's spellings aren't checked for unset names, so with no HOME, the shell's spelling for
+  `CACHE="$HOME/cache"` is `CACHE=/cache`.
 - A lone name that inherits, wasn't passed and can't stay is an obstacle of the second kind, even if
   an earlier line sets that name.
 - An assignment whose value can be written, but not with its comment or its `export`, or not below

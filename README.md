@@ -81,7 +81,7 @@ If some statement can't be rewritten, the result is `:obstructed(obstacles)`, an
 | Reason | What it means |
 |-|-|
 | `unreadable(reason)` | The source can't read it, even if it would skip it. |
-| `unset_name(name)` | It would have to be flattened, and refers to a name that isn't set, with no default. Pass that name. |
+| `unset_name(name)` | It would have to be flattened, and rests on a name that isn't set, with no default. That may be by way of earlier lines, as in `DATA=$HOME/data` and then `LOG=${LOG_DIR:-$DATA/log}`. Pass that name. |
 | `no_spelling(targets)` | These targets have no spelling for its name and value, even alone. |
 | `no_shared_spelling` | Each target has a spelling, but none suits them all. A file for each would serve. |
 | `no_safe_form` | It can't stay and has no other safe form, as with a line that clears a name. |

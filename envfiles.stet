@@ -9,9 +9,9 @@ must terminate
 part reading, spelling, layout, comparison, mending, rewriting, judging, report
 
 import system
-import ./dialects { Mark, Quote, References }
+import ./dialects { Mark, Quote }
 import ./internal/doubts { Doubts, Reach, reaches }
-import ./internal/expansion { Scope, expand }
+import ./internal/expansion { Scope, UnsetNames, expand, first_unset_name }
 import ./internal/pieces { Piece }
 import ./internal/reasons
 import ./internal/shields { find_shields }

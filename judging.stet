@@ -8,6 +8,7 @@ data Place {
   targets: [Dialect],
   // Each earlier statement has the source's effect for every target, so one scope serves them all.
   scope: Scope,
+  unset_names: read UnsetNames,  // What the values in that scope rest on.
   // The quotes that earlier statements have left open for some target.
   open_quotes: [Quote],
   is_top: Bool,
@@ -66,9 +67,7 @@ fn Place.respell(self, statement: Statement, setting: Setting, pieces: [Piece]) 
       return @finish(kept, statement, :respelled)
     }
 
-    if first_unset_name(pieces, @source, @scope) is some(name) {
-      return :obstructs(:unset_name(name))
-    }
+    if @unset_name_in(statement) is some(name) { return :obstructs(:unset_name(name.value)) }
   }
 
   assignment = spell_avoiding(open_marks, prefix, setting.name, setting.value, @targets)
@@ -129,14 +128,11 @@ fn names_in(pieces: [Piece]) -> List<Text> {
   names.keys()
 }
 
-// Returns the name that the source would stop at, if it refused those that aren't set.
-fn first_unset_name(pieces: [Piece], source: Dialect, scope: Scope) -> Text? {
-  strict = Dialect { ..source, references: References { ..source.references, unset: :refused } }
-  _ = expand(pieces, strict, scope, room: 0) catch reason {
-    if reason is :unset_reference(name) { return name }
-  }
-
-  none
+// Returns the first name that a statement's value rests on which isn't set and has no default. A
+// lone name has none, since it doesn't see earlier lines.
+fn Place.unset_name_in(self, statement: Statement) -> Frozen<Text>? {
+  :assignment(_, pieces) = statement.parsed else return none
+  first_unset_name(pieces, @source.references.defaults, @scope, @unset_names)
 }
 
 fn why_unspelled(setting: Setting, targets: [Dialect]) -> ObstacleReason {

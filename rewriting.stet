@@ -22,7 +22,7 @@ pub data Obstacle { line: Int, name: Text?, reason: ObstacleReason }
 // A statement gets the first of these that applies.
 pub type ObstacleReason =
   | unreadable(Reason)  // The source can't read it.
-  | unset_name(Text)  // It would have to be flattened, and refers to this name, which isn't set.
+  | unset_name(Text)  // It would have to be flattened, and rests on this name, which isn't set.
   | no_spelling(List<Text>)  // These targets have no spelling for its name and value, even alone.
   | no_shared_spelling  // Each target has a spelling, but none suits them all.
   | no_safe_form
@@ -202,13 +202,17 @@ fn rewrite_statements(
   }
 
   var text = "", changes = List<Change>(), obstacles = List<Obstacle>()
-  var values = Map<Text, Text?>(), open_quotes = List<Quote>()
+  var values = Map<Text, Text?>(), unset_names = UnsetNames(), open_quotes = List<Quote>()
   unknown = Doubts()
   for statement in statements {
     line = statement.line
     scope = Scope { earlier: values, variables, doubts: unknown }
-    place = Place { source, targets, scope, open_quotes, is_top: line == 1 }
-    match place.judge(statement) {
+    place = Place { source, targets, scope, unset_names, open_quotes, is_top: line == 1 }
+    verdict = place.judge(statement)
+
+    // An obstacle passes on no unset name, so that it causes no others.
+    unset = if verdict is :obstructs(_) { none } else { place.unset_name_in(statement) }
+    match take verdict {
       :stays(left_open) => {
         text.add(statement.text)
         for quote in left_open { open_quotes.push_unique(quote) }
@@ -227,11 +231,19 @@ fn rewrite_statements(
     }
 
     // An obstacle has its effect too, so that it causes no others.
-    match statement.meaning {
-      :sets(setting) => values[setting.name] = some(setting.value)
-      :clears(name) => values[name] = none
-      :nothing | :continues(_) | :refused(_) => {}
+    name = match statement.meaning {
+      :sets(setting) => {
+        values[setting.name] = some(setting.value)
+        setting.name
+      }
+      :clears(cleared) => {
+        values[cleared] = none
+        cleared
+      }
+      :nothing | :continues(_) | :refused(_) => continue
     }
+
+    if unset is some(found) { unset_names[name] = found } else { _ = unset_names.swap_remove(name) }
   }
 
   if obstacles.is_empty() { :done(text, changes) } else { :obstructed(obstacles) }

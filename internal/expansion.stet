@@ -14,6 +14,10 @@ pub data Scope {
 
 pub fn Scope.get(self, name: Str) -> Str? fails Reason {
   if @doubts.has(name) { fail :unknown_reference(name) }
+  @find(name)
+}
+
+fn Scope.find(self, name: Str) -> Str? {
   if @earlier.get(name) is some(value) { value else "" } else { try @variables.get(name) }
 }
 
@@ -79,6 +83,39 @@ pub fn expand(pieces: [Piece], dialect: Dialect, scope: Scope, room: Size) -> Te
 
   if refusal is some(reason) { fail reason }
   value
+}
+
+// For each name whose value rests on others that aren't set and have no default, the first of
+// those. It's shared, since any number of lines can rest on one long name.
+pub type UnsetNames = Map<Text, Frozen<Text>>
+
+// Returns the first name that expanding a value would meet, in its own line or by way of an earlier
+// one, that isn't set and has no default.
+pub fn first_unset_name(
+  pieces: [Piece],
+  defaults: Defaults,
+  scope: Scope,
+  behind: UnsetNames,
+) -> Frozen<Text>? {
+  var unused_defaults = 0  // This counts the open defaults that are being skipped.
+  for piece in pieces {
+    if unused_defaults > 0 {
+      if piece is :open_default(_) { unused_defaults += 1 }
+      if piece is :close_default { unused_defaults -= 1 }
+      continue
+    }
+
+    name = piece.reference() else continue
+    if behind.get(name) is some(unset) { return unset }
+    found = scope.find(name)
+    if piece is :open_default(_) {
+      if found is some(value) and beats_default(value, defaults) { unused_defaults = 1 }
+    } else if found is none {
+      return Frozen.of(copy name)
+    }
+  }
+
+  none
 }
 
 // Makes the value none if it would have more than `room` bytes.

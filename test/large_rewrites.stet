@@ -51,6 +51,10 @@ fn main() {
   plain = Dialect { ..docker, max_line_size: none }
   check("false references", "A={long}\n" + numbered("$A"), plain, [shell], 50_000, 0)
 
+  // Every line rests on the first one's unset name, which mustn't be sought or copied for each.
+  chain = List.filled_by(50_000, i => "N{i + 1}=$N{i}\n").join("")
+  check("a chain", "N0=${long}\n{chain}A=$\{Z:-$N50000\}\n", shell, both, 0, 1)
+
   // Each later mark could close the first line's quote, but doesn't.
   quote = Quote { mark: :double, style: Style { escapes_anything: true }, is_multiline: true }
   lenient = Dialect { name: "lenient", quotes: [quote], unclosed_quote: :literal }
