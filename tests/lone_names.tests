@@ -2,7 +2,7 @@
 
 import envfiles { Dialect, Problem, examine }
 import envfiles/dialects { LoneName, Names, Quote, Spaces, TrailingComments }
-import envfiles/presets { python_dotenv }
+import envfiles/presets { docker, python_dotenv, shell }
 import ./helpers { file, kinds, rewritten, shown, variables }
 
 const launcher = Dialect { name: "launcher", lone_name: :inherits, trailing_comments: :after_space }
@@ -49,4 +49,19 @@ test "a trailing comment never changes what a statement does, or why it's refuse
   // It's only a comment in a dialect that has them.
   plain = Dialect { ..dialect, trailing_comments: :never }
   expect examine("A # note", plain, given).lines == [:refused(:bad_name)]
+}
+
+test "a lone name that overrides an assignment is flattened, even if their values are the same" {
+  text = file(["LOG=info", "LOG"])
+  given = variables([("LOG", "info")])
+  expect rewritten(text, docker, [shell, python_dotenv], given) == file(["LOG=info", "LOG=info"])
+  expect kinds(text, docker, [shell, python_dotenv], given) == [(2, :flattened(["LOG"]))]
+}
+
+test "a lone name below another is still a reference" {
+  text = file(["TOKEN", "TOKEN"])
+  given = variables([("TOKEN", "t")])
+  expect rewritten(text, docker, [shell, python_dotenv], given)
+    == file([`TOKEN=${TOKEN}`, `TOKEN=${TOKEN}`])
+  expect kinds(text, docker, [shell, python_dotenv], given) == [(1, :respelled), (2, :respelled)]
 }
