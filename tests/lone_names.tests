@@ -1,9 +1,9 @@
 // Lines that have a name and no =.
 
-import envfiles { Dialect, Problem, examine }
+import envfiles { Dialect, Problem, Setting, examine }
 import envfiles/dialects { LoneName, Names, Quote, Spaces, TrailingComments }
 import envfiles/presets { docker, python_dotenv, shell }
-import ./helpers { file, kinds, rewritten, shown, variables }
+import ./helpers { file, kinds, outcome, rewritten, shown, variables }
 
 const launcher = Dialect { name: "launcher", lone_name: :inherits, trailing_comments: :after_space }
 
@@ -64,4 +64,41 @@ test "a lone name below another is still a reference" {
   expect rewritten(text, docker, [shell, python_dotenv], given)
     == file([`TOKEN=${TOKEN}`, `TOKEN=${TOKEN}`])
   expect kinds(text, docker, [shell, python_dotenv], given) == [(1, :respelled), (2, :respelled)]
+}
+
+// Rewrites a file with A passed as `value`, and then reads the new text with another. Each lone A
+// has to follow it, unless the change says that it was flattened.
+fn check_overrides(lines: [Str], source: Dialect, targets: [Dialect], value: Str) {
+  given = variables([("A", value)])
+  (text, changes) = outcome(file(lines), source, targets, given) else return
+  for index, line in lines {
+    if line.has('=') { continue }
+    kind = changes.first_where(change => change.line == index + 1)?.kind
+    follows = targets.all(
+      target => examine(text, target, variables([("A", "other")])).lines[index]
+        == :sets(Setting { name: "A", value: "other" })
+    )
+    expect if follows { kind is none | some(:respelled) } else { kind == :flattened(["A"]) }
+  }
+}
+
+test "a lone name follows the environment after a rewrite, or else is reported as flattened" {
+  source = Dialect { ..shell, name: "inheriting", lone_name: :inherits }
+  targets: List<Dialect> = match each(0..5) {
+    0 => [shell, python_dotenv]
+    1 => [docker]
+    2 => [docker, python_dotenv]
+    3 => [Dialect { name: "plain" }]
+    else => [Dialect { ..shell, max_line_size: 10 }]  // A=${A} fits, but not with its export.
+  }
+
+  value = each("x", "", `${A}`)
+  lines = ["A", "export A", "A=x", "A=", `A=${A}`, `A=${A:-x}`, `A=${U}`, "B=x", `B=${A}`]
+  for first in lines {
+    for second in lines {
+      for third in lines {
+        check_overrides([first, second, third], source, targets, value)
+      }
+    }
+  }
 }
