@@ -26,6 +26,7 @@
 13. Nothing that's portable or newly written has a character where one of my readers doesn't support
     it.
 14. No flattened value rests on an unset name with no default.
+15. A lone name never becomes a constant without my being told.
 
 ## Other rules
 - A file doesn't say which value is intended, so each rival value gets its own spelling, and the
@@ -106,6 +107,11 @@
   names the first unset name that expanding the value would meet.
 - A comparison's spellings aren't checked for unset names, so with no HOME, the shell's spelling for
   `CACHE="$HOME/cache"` is `CACHE=/cache`.
+- A lone name that inherits, was passed and can't stay is flattened whenever an assignment above it
+  sets that name, whatever their values. For rule 15, so is one below a flattened line for that
+  name, and one whose `${NAME}` a target would take for plain text that happens to be its value.
+- A lone name that inherits and wasn't passed stays if it sets nothing for every target, even one
+  that wouldn't inherit it.
 - A lone name that inherits, wasn't passed and can't stay is an obstacle of the second kind, even if
   an earlier line sets that name.
 - An assignment whose value can be written, but not with its comment or its `export`, or not below

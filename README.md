@@ -72,7 +72,7 @@ A statement stays, byte for byte, if every target reads it as the source does, b
 | Kind | What became of it |
 |-|-|
 | `respelled` | An assignment was spelled for the targets. It keeps its `export` and comment as a spelling does, and its references as `${NAME}` or `${NAME:-default}`. A lone name that inherits counts as a reference to itself. |
-| `flattened(names)` | The same, but some target wouldn't have got the value from its references, so it's now a plain value. |
+| `flattened(names)` | The same, but some target wouldn't have got the value from its references, so it's now a plain value. So is a lone name below an assignment to that name, as in docker's `LOG=info` and then `LOG`, since a reference would see that line and not your environment. |
 | `trimmed` | A blank line became an empty one, or a comment now starts at its `#` and has no CR before its line end. |
 | `commented_out` | Any other line that sets nothing, such as `export A`, has `# ` in front. |
 

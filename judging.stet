@@ -9,6 +9,8 @@ data Place {
   // Each earlier statement has the source's effect for every target, so one scope serves them all.
   scope: Scope,
   unset_names: read UnsetNames,  // What the values in that scope rest on.
+  // The names whose variables are hidden from a reference, by an assignment or a flattened line.
+  hidden: read Set<Text>,
   // The quotes that earlier statements have left open for some target.
   open_quotes: [Quote],
   is_top: Bool,
@@ -37,7 +39,7 @@ fn Place.judge(self, statement: Statement) -> Verdict {
 
   match (statement.parsed, meaning) {
     (:assignment(_, pieces), :sets(setting)) => @respell(statement, setting, pieces)
-    (:lone_name(name), :sets(setting)) => @respell(statement, setting, [:braced(name)])
+    (:lone_name(_), :sets(setting)) => @respell_lone_name(statement, setting)
 
     // Any assignment would set this name, and the source doesn't.
     (:lone_name(name), :nothing) if @source.lone_name is :inherits => :obstructs(:unset_name(name))
@@ -58,22 +60,59 @@ fn Place.respell(self, statement: Statement, setting: Setting, pieces: [Piece]) 
     }
   }
 
-  keeps_export = statement.is_exported and @targets.all(target => target.allows_export)
-  prefix = if keeps_export { "export " } else { "" }
-  open_marks = @open_quotes.map(quote => quote.mark)
   names = names_in(pieces)
-  if not names.is_empty() {
-    if @spell_with_references(prefix, setting, pieces) is some(kept) {
-      return @finish(kept, statement, :respelled)
-    }
-
-    if @unset_name_in(statement) is some(name) { return :obstructs(:unset_name(name.value)) }
+  if names.is_empty() { return @spell_plainly(statement, setting, :respelled) }
+  if @spell_with_references(@prefix_for(statement), setting, pieces) is some(kept) {
+    return @finish(kept, statement, :respelled)
   }
 
-  assignment = spell_avoiding(open_marks, prefix, setting.name, setting.value, @targets)
-    else return :obstructs(why_unspelled(setting, @targets))
+  if @unset_name_in(statement) is some(name) { return :obstructs(:unset_name(name.value)) }
+  @spell_plainly(statement, setting, :flattened(names))
+}
 
-  @finish(assignment, statement, if names.is_empty() { :respelled } else { :flattened(names) })
+// A lone name only becomes a reference to itself if that would follow the caller's variable. It
+// isn't enough that it would have the right value.
+fn Place.respell_lone_name(self, statement: Statement, setting: Setting) -> Verdict {
+  claim if statement.comment is some(comment) and result is :becomes(text, _) {
+    has_comment(text, comment)
+  }
+
+  name = setting.name
+  if not @hidden.has(name)
+      and @spell_with_references(@prefix_for(statement), setting, [:braced(name)]) is some(kept)
+      and @targets.all(target => is_one_reference(kept, target)) {
+    return @finish(kept, statement, :respelled)
+  }
+
+  @spell_plainly(statement, setting, :flattened([name]))
+}
+
+fn is_one_reference(assignment: Str, dialect: Dialect) -> Bool {
+  syntax.parse(assignment, dialect).lines.first() is some(:assignment(_, [:braced(_)]))
+}
+
+fn Place.prefix_for(self, statement: Statement) -> Text {
+  keeps_export = statement.is_exported and @targets.all(target => target.allows_export)
+  if keeps_export { "export " } else { "" }
+}
+
+// Writes the value with no references.
+fn Place.spell_plainly(
+  self,
+  statement: Statement,
+  setting: Setting,
+  take kind: ChangeKind,
+) -> Verdict {
+  open_marks = @open_quotes.map(quote => quote.mark)
+  assignment = spell_avoiding(
+    open_marks,
+    @prefix_for(statement),
+    setting.name,
+    setting.value,
+    @targets,
+  ) else return :obstructs(why_unspelled(setting, @targets))
+
+  @finish(assignment, statement, kind)
 }
 
 // Returns an assignment that has all of the value's references, if every target gets the value.

@@ -202,16 +202,18 @@ fn rewrite_statements(
   }
 
   var text = "", changes = List<Change>(), obstacles = List<Obstacle>()
-  var values = Map<Text, Text?>(), unset_names = UnsetNames(), open_quotes = List<Quote>()
+  var values = Map<Text, Text?>(), unset_names = UnsetNames(), hidden = Set<Text>()
+  var open_quotes = List<Quote>()
   unknown = Doubts()
   for statement in statements {
     line = statement.line
     scope = Scope { earlier: values, variables, doubts: unknown }
-    place = Place { source, targets, scope, unset_names, open_quotes, is_top: line == 1 }
+    place = Place { source, targets, scope, unset_names, hidden, open_quotes, is_top: line == 1 }
     verdict = place.judge(statement)
 
     // An obstacle passes on no unset name, so that it causes no others.
     unset = if verdict is :obstructs(_) { none } else { place.unset_name_in(statement) }
+    is_hiding = statement.parsed is :assignment(_, _) or verdict is :becomes(_, :flattened(_))
     match take verdict {
       :stays(left_open) => {
         text.add(statement.text)
@@ -243,6 +245,7 @@ fn rewrite_statements(
       :nothing | :continues(_) | :refused(_) => continue
     }
 
+    if is_hiding { hidden.add(name) }
     if unset is some(found) { unset_names[name] = found } else { _ = unset_names.swap_remove(name) }
   }
 

@@ -102,3 +102,10 @@ test "a lone name follows the environment after a rewrite, or else is reported a
     }
   }
 }
+
+test "any assignment above counts, and the lone name doesn't rest on what that did" {
+  text = file([each(`A=${A}`, `A=${A:-d}`, `A=${HOME}`), "A", "A"])
+  source = Dialect { ..shell, lone_name: :inherits }
+  expect kinds(text, source, [shell], variables([("A", "x")]))
+    == [(2, :flattened(["A"])), (3, :flattened(["A"]))]
+}
