@@ -171,10 +171,11 @@ The rest are about this package's own reading of each line, with the variables t
 ## What's only tested
 - That the parser follows a dialect's description, and that the presets match the real programs. test/real_readers.py compares them with dash, `bash --posix`, the docker client and python-dotenv, where those are installed, on generated files and on those files once mended or rewritten. It compares values, refusals, the lines that python-dotenv skips, and the order, except for the shell. A file with an unsupported line is only checked for having one of the known hard forms, except that the shells get a fixed set whose expansions assign names, to check the values that are shown below those. A shell may accept a spoiled file that has some other command in it.
 - That a spelling works among the file's other lines, and that `mend` puts it there and never over other lines. In the mended file, each dialect ends up with the chosen value unless a later line sets or clears that name, and none that could use the file refuses it. The statements outside the disputed value stay as they were, though their references see the new value.
-- The rest of a rewrite: that a file which is already read cleanly and alike comes back byte for byte, which statements stay, what the others become, which obstacle each gets, and that the check never fails. It's proved that respelling one assignment keeps the comment that was found for it, and that a value which it reports as flattened names all of its references. That a whole rewrite loses no comment, and flattens nothing without saying so, is only tested.
+- The rest of a rewrite: that a file which is already read cleanly and alike comes back byte for byte, which statements stay, what the others become, which obstacle each gets, and that the check never fails. It's proved that respelling one assignment keeps the comment that was found for it, and that a value which it reports as flattened names all of its references. That a whole rewrite loses no comment, flattens nothing without saying so, not even a lone name, and flattens no value that rests on an unset name, is only tested.
 - Which line end new text gets, and that CR LF never costs a file its rewrite or a rival its spelling. It's proved that the last step of writing an assignment, which adds its comment and line end, tries LF before it gives up.
 - That `TooLarge` only comes once the values pass the limit.
 - Where a comment starts and ends, whether it goes beside the value or above, and that a spelling keeps its `export`.
+- Which lines are refused for a character that a dialect lists as `unsupported`, and so that nothing portable or newly written has one there.
 - Which lines are refused for a reader's own name, and that no value rests on one.
 - The values that references expand to, and which names an unreadable line may have set.
 - The order of the portable settings and of the disagreements, and that a dialect is in only one rival.

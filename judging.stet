@@ -77,6 +77,11 @@ fn Place.respell_lone_name(self, statement: Statement, setting: Setting) -> Verd
     has_comment(text, comment)
   }
 
+  // If it's flattened, as it must be where its variable is hidden, then that variable is named.
+  claim if result is :becomes(_, kind) and (kind is :flattened(_) or @hidden.has(setting.name)) {
+    kind == :flattened([setting.name])
+  }
+
   name = setting.name
   if not @hidden.has(name)
       and @spell_with_references(@prefix_for(statement), setting, [:braced(name)]) is some(kept)
