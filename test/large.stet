@@ -28,6 +28,8 @@ fn main() {
   check("overlapping values", numbered("x'\nB='"), [shell, python_dotenv], 100_000, 0)
   check("open references", "A={`${A:-`.repeat(200_000)}\n", all, 1, 0)
   check("deep defaults", "A={`${A:-`.repeat(200_000)}{"\}".repeat(200_000)}\n", all, 1, 0)
+  check("assigned defaults", "A={`${A:=`.repeat(200_000)}\n", all, 1, 0)
+  check("arithmetic", "A={"$((N+".repeat(200_000)}\n", all, 1, 0)
 
   windows = numbered("'value' #a\r")
   check("CR LF", windows, [docker, python_dotenv], 50_000, 0)
