@@ -1,10 +1,5 @@
 # Notes
 
-## Open questions
-- After `A=${HOME}`, with no HOME, can the shell's `B=${A:-d}` be flattened to `B=d`? The default is
-  A's and not HOME's, and it's only used because HOME is missing. So it's taken to rest on HOME, and
-  is an obstacle.
-
 ## Rules that must always hold
 1. If I'm told that a setting is portable, every one of my readers gives it that same value.
 2. Every line that my readers understand differently is pointed out, and no other.
@@ -104,12 +99,13 @@
 - A flattened change names every reference that it lost, even one in a default that wasn't used.
 - A value rests on a name through any chain of earlier lines that stay or are respelled. Only the
   latest earlier line that sets or clears a name counts, and an unused default doesn't. The obstacle
-  names the first unset name that expanding the value would meet.
+  names the first unset name that expanding the value would meet. After `A=${HOME}` with no HOME,
+  `B=${A:-d}` rests on HOME too, since that's why the default is used.
 - A comparison's spellings aren't checked for unset names, so with no HOME, the shell's spelling for
   `CACHE="$HOME/cache"` is `CACHE=/cache`.
 - A lone name that inherits, was passed and can't stay is flattened whenever an assignment above it
-  sets that name, whatever their values. For rule 15, so is one below a flattened line for that
-  name, and one whose `${NAME}` a target would take for plain text that happens to be its value.
+  sets that name, whatever their values. So is one below a flattened line for that name, and
+  one whose `${NAME}` a target would take for plain text that happens to be its value.
 - A lone name that inherits and wasn't passed stays if it sets nothing for every target, even one
   that wouldn't inherit it.
 - A lone name that inherits, wasn't passed and can't stay is an obstacle of the second kind, even if
