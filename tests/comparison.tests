@@ -1,6 +1,6 @@
 import envfiles { Disagreement, Meaning, Rival, Setting, compare }
 import envfiles/presets { docker, python_dotenv, shell }
-import ./helpers { Lines, Readers, dialects_of, file_of, variables }
+import ./helpers { Lines, Readers, dialects_of, file, file_of, spellings, variables }
 
 fn sets(name: Str, value: Str) -> Meaning { :sets(Setting { name, value }) }
 
@@ -74,6 +74,13 @@ test "a line inside another reader's value gets no spelling" {
 test "a spelling doesn't close a quote that an earlier line left open" {
   comparison = compare("A=it's\nB=a b\n", [shell, python_dotenv])
   expect comparison.disagreements[1].rivals[1].spelling == "B=\"a b\"\n"
+}
+
+test "a spelling holds what its references expanded to" {
+  given = variables([("PW", "s3cret")])
+  expect spellings(file([`URL="db://u:$PW@h"`]), [shell, python_dotenv], given)
+    == [some("URL=db://u:s3cret@h\n"), some("URL='db://u:$PW@h'\n")]
+  expect spellings(file([`CACHE="$HOME/cache"`]), [shell, python_dotenv])[0] == "CACHE=/cache\n"
 }
 
 test "a setting is portable just when each dialect alone gives it that value" (

@@ -18,9 +18,8 @@ pub fn variables(pairs: [(Str, Str)]) -> Variables {
 }
 
 // Returns the spelling of each rival of the first disagreement.
-pub fn spellings(text: Str, dialects: [Dialect]) -> List<Text?> {
-  compare(text, dialects, max_total_size: test_limit).disagreements[0].rivals
-    .map(rival => rival.spelling)
+pub fn spellings(text: Str, dialects: [Dialect], given: Variables = Map()) -> List<Text?> {
+  compare(text, dialects, given, test_limit).disagreements[0].rivals.map(rival => rival.spelling)
 }
 
 // Returns the new text and its changes, or none if there are obstacles.

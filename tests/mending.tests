@@ -2,7 +2,8 @@ import envfiles { Dialect, Disagreement, Meaning, Reading, Rival, Variables, com
 import envfiles/dialects { References }
 import envfiles/presets { docker, python_dotenv, shell }
 import ./helpers {
-  Lines, Readers, check_line_ends, dialects_of, file_of, test_limit, variables, with_line_ends,
+  Lines, Readers, check_line_ends, dialects_of, file, file_of, test_limit, variables,
+  with_line_ends,
 }
 
 // A shell that runs with "set -u".
@@ -275,6 +276,20 @@ test "a spelling isn't put over another line, once an earlier one has moved it" 
   mended = first.mend(text, first.rivals[0]) else panic("it has a spelling")
   expect mended == "A='1\n2'\nKEEP=me\nB=a b\n"
   expect second.mend(mended, second.rivals[0]) is none
+}
+
+test "equal lines each get their own spelling, if they're mended from the last up" {
+  dialects = [python_dotenv, docker]
+  var text = file(["A=1 # c", `P=${P}x`, `P=${P}x`])
+  disagreements = compare(text, dialects, max_total_size: test_limit).disagreements
+  expect disagreements.map(each => each.line) == [1, 2, 3]
+  for disagreement in reverse disagreements {
+    text = disagreement.mend(text, disagreement.rivals[0]) else panic("it has a spelling")
+  }
+
+  expect text == file(["# c", "A=1", "P=x", "P=xx"])
+  mended = compare(text, dialects, max_total_size: test_limit)
+  expect mended.is_clean() and mended.portable.map(setting => setting.name) == ["A", "P"]
 }
 
 test "a spelling only ever replaces the lines that it was made for" {

@@ -72,6 +72,9 @@ test refusals {
   "export UID"                => []
   "UID"                       => [:no_value]
   "UID =1"                    => [:misplaced_space]
+  "UID=a b\n"                 => [:misplaced_space]
+  "IFS=~\n"                   => [:reserved_name("IFS")]
+  "A=a b\0\n"                 => [:unsupported('\0')]
 }
 
 test "a listed name spoils the file even for a reader that skips bad lines" {

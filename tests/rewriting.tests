@@ -74,6 +74,14 @@ test "a line that the source can't read is an obstacle, even if it would skip it
   ]
 }
 
+test "an unreadable line is named for what it assigns first, and not for all that it may set" {
+  expect obstacles(file(["export A=1 B=2", "C=$((N+=1))", ". ./base.env"]), shell, [docker]) == [
+    Obstacle { line: 1, name: "A", reason: :unreadable(:misplaced_space) },
+    Obstacle { line: 2, name: "C", reason: :unreadable(:unsupported('$')) },
+    Obstacle { line: 3, name: none, reason: :unreadable(:bad_name) },
+  ]
+}
+
 test "a line that clears a name, or a comment that a target refuses, has no safe form" {
   expect obstacles(file(["A=1", "A", `B=${A}`]), python_dotenv, [shell])
     == [Obstacle { line: 2, name: "A", reason: :no_safe_form }]
@@ -308,4 +316,9 @@ test "a report shows the characters in a name that can't be seen" {
   expect rewrite("A\x1b\n", docker, [python_dotenv, docker], given).report()
     == "line 1, A<U+001B>: flattened, so it no longer refers to A<U+001B>"
   expect rewrite("A\x1b\n", docker, [shell]).report().count("A<U+001B>") == 2
+}
+
+test "a report can take a piece of a secret for a name" {
+  expect rewrite("PW=hunter$ecretTail\n", shell, [docker], max_total_size: test_limit).report()
+    == "line 1, PW: it would have to be flattened, but ecretTail isn't set, so pass it as a variable"
 }

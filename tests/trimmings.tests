@@ -1,6 +1,9 @@
 import envfiles { Dialect, compare, examine }
 import envfiles/presets { docker, python_dotenv, shell }
-import ./helpers { Fragment, Readers, Value, Wrapper, dialects_of, joined, spellings, variables }
+import ./helpers {
+  Fragment, Readers, Value, Wrapper, dialects_of, file, joined, kinds, rewritten, spellings,
+  variables,
+}
 
 test "a spelling keeps the export and the comment" {
   expect spellings("export B=two words # note\n", [shell, python_dotenv])
@@ -152,4 +155,15 @@ test "no spelling of a short value loses a comment or an export, for the presets
       }
     }
   }
+}
+
+test "a rewrite and a spelling treat an export, a comment and CR LF alike" {
+  text = `export A={a,b}${U} # c` + "\r\n"
+  expect rewritten(text, python_dotenv, [shell]) == `export A="{a,b}${U}" # c` + "\r\n"
+  expect kinds(text, python_dotenv, [shell]) == [(1, :respelled)]
+
+  given = variables([("U", "u")])
+  expect rewritten(text, python_dotenv, [shell, docker], given) == file(["# c", `A={a,b}u`])
+  expect kinds(text, python_dotenv, [shell, docker], given) == [(1, :flattened(["U"]))]
+  expect spellings(text, [python_dotenv, shell], given)[0] == `export A='{a,b}u' # c` + "\r\n"
 }

@@ -3,7 +3,7 @@
 import envfiles { Dialect, Obstacle }
 import envfiles/dialects { Style }
 import envfiles/presets { docker, python_dotenv, shell }
-import ./helpers { file, obstacles, rewritten, variables }
+import ./helpers { file, kinds, obstacles, outcome, rewritten, variables }
 
 test "a value isn't flattened by way of an earlier line's unset name" {
   text = file(["DATA=$HOME/data", `LOG=${LOG_DIR:-$DATA/log}`])
@@ -30,6 +30,27 @@ test "a chain of lines is followed, through the latest that sets each name" {
   defaulted = `A=${HOME:-/h}`
   expect rewritten(file([defaulted, b, c]), shell, [python_dotenv])
     == file([defaulted, b, "C=/h/b"])
+}
+
+test "the defaults inside an unused one are skipped with it, but are still named" {
+  text = file(["A=1", `B=${A:-${C:-x}$U}$V`])
+  expect obstacles(text, shell, [docker])
+    == [Obstacle { line: 2, name: "B", reason: :unset_name("V") }]
+
+  given = variables([("V", "v")])
+  expect rewritten(text, shell, [docker], given) == file(["A=1", "B=1v"])
+  expect kinds(text, shell, [docker], given) == [(2, :flattened(["A", "C", "U", "V"]))]
+}
+
+test "a default that's only used because of an unset name rests on that name" {
+  text = file([`A=${HOME}`, `B=${A:-d}`])
+  expect obstacles(text, shell, [python_dotenv])
+    == [Obstacle { line: 2, name: "B", reason: :unset_name("HOME") }]
+
+  empty = variables([("HOME", "")])
+  expect rewritten(text, shell, [python_dotenv], empty) == file([`A=${HOME}`, "B=d"])
+  expect kinds(text, shell, [python_dotenv], empty) == [(2, :flattened(["A"]))]
+  expect outcome(text, shell, [python_dotenv], variables([("HOME", "/h")])) == (text, [])
 }
 
 // The files below are drawn as trees, so that the model needs no parser. Only `given` is passed.
