@@ -109,30 +109,18 @@ fn Place.spell_plainly(
   take kind: ChangeKind,
 ) -> Verdict {
   open_marks = @open_quotes.map(quote => quote.mark)
-  assignment = spell_avoiding(
-    open_marks,
-    @prefix_for(statement),
-    setting.name,
-    setting.value,
-    @targets,
-  ) else return :obstructs(why_unspelled(setting, @targets))
+  assignment = plain_assignment(@prefix_for(statement), setting, open_marks, @targets)
+    else return :obstructs(why_unspelled(setting, @targets))
 
   @finish(assignment, statement, kind)
 }
 
 // Returns an assignment that has all of the value's references, if every target gets the value.
 fn Place.spell_with_references(self, prefix: Str, setting: Setting, pieces: [Piece]) -> Text? {
-  name = setting.name
   meaning = Meaning.sets(setting)
-  bare = "{prefix}{name}={written(name, pieces, "", :never, @targets)}\n"
-  if @can_write(bare, meaning) { return bare }
-
-  // Quotes are easier to read than an unquoted value with backslashes in it.
-  for mark in [`"`, "", "'", "`"] {
-    for escaping in Escaping.all {
-      line = "{prefix}{name}={mark}{written(name, pieces, mark, escaping, @targets)}{mark}\n"
-      if @can_write(line, meaning) { return line }
-    }
+  for notation in reference_notations {
+    line = notation.assignment(prefix, setting.name, pieces, @targets)
+    if @can_write(line, meaning) { return line }
   }
 
   none
@@ -182,7 +170,7 @@ fn Place.unset_name_in(self, statement: Statement) -> Frozen<Text>? {
 fn why_unspelled(setting: Setting, targets: [Dialect]) -> ObstacleReason {
   var lacking = List<Text>()
   for index, target in targets {
-    if spell(setting.name, setting.value, targets[index..index + 1]) is none {
+    if plain_assignment("", setting, [], targets[index..index + 1]) is none {
       lacking.push(target.name)
     }
   }
@@ -190,7 +178,7 @@ fn why_unspelled(setting: Setting, targets: [Dialect]) -> ObstacleReason {
   if not lacking.is_empty() { return :no_spelling(lacking) }
 
   // If there's a spelling, then its export or an open quote was in the way.
-  if spell(setting.name, setting.value, targets) is none {
+  if plain_assignment("", setting, [], targets) is none {
     :no_shared_spelling
   } else {
     :no_safe_form

@@ -124,7 +124,7 @@ fn spelling_in_place(
   keeps_export = dialects.all(dialect => dialect.allows_export)
     and readings.any(reading => reading.trimmings.exports.has(start))
   prefix = if keeps_export { "export " } else { "" }
-  assignment = try spell_avoiding(open_marks, prefix, setting.name, setting.value, dialects)
+  assignment = try plain_assignment(prefix, setting, open_marks, dialects)
 
   // The comment can have an open mark in it, since it didn't close that quote before.
   comment = comment_of_rival(start, end, meaning, readings)

@@ -3,43 +3,72 @@
 
 part of envfiles
 
+table Quoting | mark: Str {
+  unquoted    | ""
+  single      | "'"
+  double      | `"`
+  backtick    | "`"
+}
+
 type Escaping = never | where_needed | wherever_possible
+
+// One way to write a value.
+data Notation { quoting: Quoting, escaping: Escaping }
+
+// The order to try for a value with no references. Any quote is better than a backslash.
+const plain_notations: List<Notation> =
+  Escaping.all.flat_map(escaping => Quoting.all.map(quoting => Notation { quoting, escaping }))
+
+// The order to try for a value that keeps its references. Double quotes come early, since most
+// readers expand those, and they're easier to read than an unquoted value with backslashes in it.
+const reference_notations: List<Notation> = [
+  Notation { quoting: :unquoted, escaping: :never },
+  Notation { quoting: :double, escaping: :never },
+  Notation { quoting: :double, escaping: :where_needed },
+  Notation { quoting: :double, escaping: :wherever_possible },
+  Notation { quoting: :unquoted, escaping: :where_needed },
+  Notation { quoting: :unquoted, escaping: :wherever_possible },
+  Notation { quoting: :single, escaping: :never },
+  Notation { quoting: :single, escaping: :where_needed },
+  Notation { quoting: :single, escaping: :wherever_possible },
+  Notation { quoting: :backtick, escaping: :never },
+  Notation { quoting: :backtick, escaping: :where_needed },
+  Notation { quoting: :backtick, escaping: :wherever_possible },
+]
 
 // Returns an assignment, ending in a line feed, that gives `name` this value in every dialect,
 // whatever the variables are. Returns none if it finds no such spelling.
 pub fn spell(name: Str, value: Str, dialects: [Dialect]) -> Text? {
   claim if result is some(line) {
-    every dialect in dialects { reads_back(line, name, value, dialect) }
+    every dialect in dialects { reads_back(line, Setting { name, value }, dialect) }
   }
 
   claim if dialects.any(dialect => dialect.reserved_names.has(name)) { result is none }
 
-  spell_avoiding([], "", name, value, dialects)
+  plain_assignment("", Setting { name, value }, [], dialects)
 }
 
-// The same, but after a prefix, and without the marks of quotes that an earlier line has left open.
-fn spell_avoiding(
-  open_marks: [Mark],
+// Returns an assignment with no references, after a prefix. It has none of `open_marks`, which are
+// those of the quotes that an earlier line has left open.
+fn plain_assignment(
   prefix: Str,
-  name: Str,
-  value: Str,
+  setting: Setting,
+  open_marks: [Mark],
   dialects: [Dialect],
 ) -> Text? {
   claim if result is some(line) {
-    every dialect in dialects { reads_back(line, name, value, dialect) }
+    every dialect in dialects { reads_back(line, setting, dialect) }
   }
 
-  pieces = [Piece.literal(value)]
-  for escaping in Escaping.all {
-    for mark in ["", "'", `"`, "`"] {
-      line = "{prefix}{name}={mark}{written(name, pieces, mark, escaping, dialects)}{mark}\n"
-      if is_acceptable(line, open_marks, name, value, dialects) { return line }
-    }
+  pieces = [Piece.literal(setting.value)]
+  for notation in plain_notations {
+    line = notation.assignment(prefix, setting.name, pieces, dialects)
+    if is_acceptable(line, setting, open_marks, dialects) { return line }
   }
 
   // Where quotes are joined, each kind can hold the other's mark.
-  joined = "{prefix}{name}='{value.replace("'", `'"'"'`)}'\n"
-  if is_acceptable(joined, open_marks, name, value, dialects) { joined } else { none }
+  joined = "{prefix}{setting.name}='{setting.value.replace("'", `'"'"'`)}'\n"
+  if is_acceptable(joined, setting, open_marks, dialects) { joined } else { none }
 }
 
 // Gives an assignment its statement's comment and line end. Returns none if some dialect would miss
@@ -73,14 +102,12 @@ fn finish_spelling(
 // Says whether every dialect reads the text as just this setting, below any comment that it has.
 fn is_spelling(text: Str, setting: Setting, dialects: [Dialect]) -> Bool {
   comment_lines = if text.starts_with("#") { 1 } else { 0 }
-  dialects.all(dialect => reads_back(text, setting.name, setting.value, dialect, comment_lines))
+  dialects.all(dialect => reads_back(text, setting, dialect, comment_lines))
 }
 
 spec fn spells(text: Text, setting: Setting, dialects: [Dialect]) -> Bool {
-  (every dialect in dialects { reads_back(text, setting.name, setting.value, dialect) })
-    or every dialect in dialects {
-      reads_back(text, setting.name, setting.value, dialect, comment_lines: 1)
-    }
+  (every dialect in dialects { reads_back(text, setting, dialect) })
+    or every dialect in dialects { reads_back(text, setting, dialect, comment_lines: 1) }
 }
 
 spec fn has_comment(spelling: Text, comment: Text) -> Bool {
@@ -89,21 +116,15 @@ spec fn has_comment(spelling: Text, comment: Text) -> Bool {
     or (spelling.ends_with("\r\n") and spelling.bytes[..spelling.size - 2].ends_with(comment))
 }
 
-fn is_acceptable(
-  line: Str,
-  open_marks: [Mark],
-  name: Str,
-  value: Str,
-  dialects: [Dialect],
-) -> Bool {
+fn is_acceptable(line: Str, setting: Setting, open_marks: [Mark], dialects: [Dialect]) -> Bool {
   not open_marks.any(mark => line.contains("{mark.char}"))
-    and dialects.all(dialect => reads_back(line, name, value, dialect))
+    and dialects.all(dialect => reads_back(line, setting, dialect))
 }
 
 // Says whether the text is just this assignment, with no reference in it, and nothing that would
 // run on into the lines after it. It comes after `comment_lines` lines that do nothing.
-fn reads_back(text: Str, name: Str, value: Str, dialect: Dialect, comment_lines: Size = 0) -> Bool {
-  claim if result { not dialect.reserved_names.has(name) }
+fn reads_back(text: Str, setting: Setting, dialect: Dialect, comment_lines: Size = 0) -> Bool {
+  claim if result { not dialect.reserved_names.has(setting.name) }
   claim if result {
     every i, line in syntax.parse(text, dialect).lines {
       i == comment_lines or line is :blank | :continues(_)
@@ -115,26 +136,26 @@ fn reads_back(text: Str, name: Str, value: Str, dialect: Dialect, comment_lines:
   if lines.size < comment_lines + 2 or not file.open_quotes.is_empty() { return false }
   :assignment(found_name, pieces) = lines[comment_lines] else return false
   is_value = match pieces {
-    [] => value.is_empty()
-    [:literal(found_value)] => found_value == value
+    [] => setting.value.is_empty()
+    [:literal(found_value)] => found_value == setting.value
     else => false
   }
 
-  found_name == name
+  found_name == setting.name
     and is_value
     and lines[..comment_lines].all(line => line is :blank)
     and lines[comment_lines + 1..lines.size - 1].all(line => line is :continues(_))
     and lines[lines.size - 1] is :blank
 }
 
-// Returns a way to write a value inside `mark`. Its references are always in braces.
-fn written(name: Str, pieces: [Piece], mark: Str, escaping: Escaping, dialects: [Dialect]) -> Text {
-  var forms = Map<Char, Text>(), text = ""
+// Proposes an assignment, ending in a line feed. Its references are always in braces.
+fn Notation.assignment(self, prefix: Str, name: Str, pieces: [Piece], dialects: [Dialect]) -> Text {
+  var forms = Map<Char, Text>(), text = "{prefix}{name}={@quoting.mark}"
   for piece in pieces {
     match piece {
-      :literal(part) if escaping is :never => text.add(part)
+      :literal(part) if @escaping is :never => text.add(part)
       :literal(part) => for c in part.chars {
-        text.add(forms.get_or_insert_by(c, () => form_of(name, c, mark, escaping, dialects)))
+        text.add(forms.get_or_insert_by(c, () => @form_of(c, name, dialects)))
       }
       :bare(referred) | :braced(referred) => text.add("$\{{referred}\}")
       :open_default(referred) => text.add("$\{{referred}:-")
@@ -142,15 +163,15 @@ fn written(name: Str, pieces: [Piece], mark: Str, escaping: Escaping, dialects: 
     }
   }
 
-  text
+  text + @quoting.mark + "\n"
 }
 
-// Returns a way to write one character inside `mark`. If none suits every dialect, it returns the
-// character, which may yet do where it stands, as a $ does at the end of a value.
-fn form_of(name: Str, c: Char, mark: Str, escaping: Escaping, dialects: [Dialect]) -> Text {
+// Returns a way to write one character of `name`'s value. If none suits every dialect, it returns
+// the character, which may yet do where it stands, as a $ does at the end of a value.
+fn Notation.form_of(self, c: Char, name: Str, dialects: [Dialect]) -> Text {
   plain = "{c}"
   if c is 'a'..='z' | 'A'..='Z' | '0'..='9' { return plain }
-  var forms: List<Text> = if escaping is :where_needed { [plain] } else { [] }
+  var forms: List<Text> = if @escaping is :where_needed { [plain] } else { [] }
   forms.push("\\{c}")
   for dialect in dialects {
     for style in [dialect.unquoted] + dialect.quotes.map(quote => quote.style) {
@@ -163,8 +184,10 @@ fn form_of(name: Str, c: Char, mark: Str, escaping: Escaping, dialects: [Dialect
   if c == '$' { forms.push("$$") }
 
   // A short name keeps the trial within any limit on lines.
-  trial: Str = if dialects.any(dialect => dialect.reserved_names.has("A")) { name } else { "A" }
+  is_reserved = dialects.any(dialect => dialect.reserved_names.has("A"))
+  trial = Setting { name: if is_reserved { name } else { "A" }, value: "x{c}x" }
+  mark = @quoting.mark
   forms.first_where(
-    form => is_acceptable("{trial}={mark}x{form}x{mark}\n", [], trial, "x{c}x", dialects)
+    form => is_acceptable("{trial.name}={mark}x{form}x{mark}\n", trial, [], dialects)
   ) else plain
 }
