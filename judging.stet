@@ -62,7 +62,7 @@ fn Place.respell(self, statement: Statement, setting: Setting, pieces: [Piece]) 
 
   names = names_in(pieces)
   if names.is_empty() { return @spell_plainly(statement, setting, :respelled) }
-  if @spell_with_references(@prefix_for(statement), setting, pieces) is some(kept) {
+  if @spell_with_references(statement, setting, pieces) is some(kept) {
     return @finish(kept, statement, :respelled)
   }
 
@@ -84,7 +84,7 @@ fn Place.respell_lone_name(self, statement: Statement, setting: Setting) -> Verd
 
   name = setting.name
   if not @hidden.has(name)
-      and @spell_with_references(@prefix_for(statement), setting, [:braced(name)]) is some(kept)
+      and @spell_with_references(statement, setting, [:braced(name)]) is some(kept)
       and @targets.all(target => is_one_reference(kept, target)) {
     return @finish(kept, statement, :respelled)
   }
@@ -96,11 +96,6 @@ fn is_one_reference(assignment: Str, dialect: Dialect) -> Bool {
   syntax.parse(assignment, dialect).lines.first() is some(:assignment(_, [:braced(_)]))
 }
 
-fn Place.prefix_for(self, statement: Statement) -> Text {
-  keeps_export = statement.is_exported and @targets.all(target => target.allows_export)
-  if keeps_export { "export " } else { "" }
-}
-
 // Writes the value with no references.
 fn Place.spell_plainly(
   self,
@@ -109,14 +104,21 @@ fn Place.spell_plainly(
   take kind: ChangeKind,
 ) -> Verdict {
   open_marks = @open_quotes.map(quote => quote.mark)
-  assignment = plain_assignment(@prefix_for(statement), setting, open_marks, @targets)
+  prefix = export_prefix(statement.is_exported, @targets)
+  assignment = plain_assignment(prefix, setting, open_marks, @targets)
     else return :obstructs(why_unspelled(setting, @targets))
 
   @finish(assignment, statement, kind)
 }
 
 // Returns an assignment that has all of the value's references, if every target gets the value.
-fn Place.spell_with_references(self, prefix: Str, setting: Setting, pieces: [Piece]) -> Text? {
+fn Place.spell_with_references(
+  self,
+  statement: Statement,
+  setting: Setting,
+  pieces: [Piece],
+) -> Text? {
+  prefix = export_prefix(statement.is_exported, @targets)
   meaning = Meaning.sets(setting)
   for notation in reference_notations {
     line = notation.assignment(prefix, setting.name, pieces, @targets)
@@ -130,16 +132,19 @@ fn Place.spell_with_references(self, prefix: Str, setting: Setting, pieces: [Pie
 fn Place.finish(self, assignment: Str, statement: Statement, take kind: ChangeKind) -> Verdict {
   // The line end is never what's in the way.
   claim if result is :obstructs(_) {
-    every text in layouts_ending_in(:lf, assignment, statement.comment) {
-      not @can_write(text, statement.meaning)
+    every layout in layouts_ending_in(:lf, assignment, statement.comment) {
+      not @can_write(layout.text, statement.meaning)
     }
   }
 
-  for text in layouts(assignment, statement.comment, statement.line_end) {
-    if text == assignment or @can_write(text, statement.meaning) { return :becomes(text, kind) }
-  }
+  text = finish_assignment(
+    assignment,
+    statement.comment,
+    statement.line_end,
+    layout => @can_write(layout.text, statement.meaning),
+  ) else return :obstructs(:no_safe_form)
 
-  :obstructs(:no_safe_form)
+  :becomes(text, kind)
 }
 
 // Returns the names that a value refers to, each once, in order.
@@ -194,11 +199,10 @@ fn Place.make_inert(self, statement: Statement) -> Verdict {
     (if line.cut('#').1 is some(words) { "#{words}\n" } else { "\n" }, ChangeKind.trimmed)
   }
 
-  for text in layouts(inert, none, statement.line_end) {
-    if @can_write(text, :nothing) { return :becomes(text, kind) }
-  }
+  text = lay_out(inert, none, statement.line_end, layout => @can_write(layout.text, :nothing))
+    else return :obstructs(:no_safe_form)
 
-  :obstructs(:no_safe_form)
+  :becomes(text, kind)
 }
 
 // Says whether new text has this meaning here for every target, and no bearing on later lines.

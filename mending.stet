@@ -121,14 +121,13 @@ fn spelling_in_place(
   open_quotes =
     readings.flat_map(reading => reading.open_quotes.filter(quote => quote.line <= start))
   open_marks = open_quotes.map(quote => quote.mark)
-  keeps_export = dialects.all(dialect => dialect.allows_export)
-    and readings.any(reading => reading.trimmings.exports.has(start))
-  prefix = if keeps_export { "export " } else { "" }
+  prefix = export_prefix(readings.any(reading => reading.trimmings.exports.has(start)), dialects)
   assignment = try plain_assignment(prefix, setting, open_marks, dialects)
 
   // The comment can have an open mark in it, since it didn't close that quote before.
   comment = comment_of_rival(start, end, meaning, readings)
-  finish_spelling(assignment, comment, line_end_of(start, end, sources), setting, dialects)
+  line_end = line_end_of(start, end, sources)
+  finish_assignment(assignment, comment, line_end, layout => is_spelling(layout, setting, dialects))
 }
 
 // Returns the statement's trailing comment, if all the readers that give it this meaning find one.

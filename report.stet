@@ -55,10 +55,14 @@ fn rival_lines(rival: Rival, first_line: Size, dialects: [Dialect]) -> List<Text
 
 // Returns a spelling's lines. A CR that the value needs isn't part of a line end, so it's kept.
 fn without_line_ends(spelling: Str, setting: Setting, dialects: [Dialect]) -> List<Str> {
-  is_cr_lf =
-    spelling.ends_with("\r\n") and is_spelling(spelling.replace("\r\n", "\n"), setting, dialects)
+  is_cr_lf = spelling.ends_with("\r\n") and works_in_lf(spelling, setting, dialects)
   line_end: LineEnd = if is_cr_lf { :cr_lf } else { :lf }
   spelling.trim_suffix(line_end.text).split_text(line_end.text).list()
+}
+
+fn works_in_lf(spelling: Str, setting: Setting, dialects: [Dialect]) -> Bool {
+  in_lf = spelling.replace("\r\n", "\n")
+  dialects.all(dialect => line_of_setting(in_lf, setting, dialect) is not none)
 }
 
 fn describe(meaning: Meaning) -> Text {

@@ -71,38 +71,9 @@ fn plain_assignment(
   if is_acceptable(joined, setting, open_marks, dialects) { joined } else { none }
 }
 
-// Gives an assignment its statement's comment and line end. Returns none if some dialect would miss
-// the value wherever the comment went.
-fn finish_spelling(
-  assignment: Str,
-  comment: Text?,
-  line_end: LineEnd,
-  setting: Setting,
-  dialects: [Dialect],
-) -> Text? {
-  proved require spells(assignment, setting, dialects)
-
-  claim if result is some(spelling) { spells(spelling, setting, dialects) }
-  claim if result is some(spelling) and comment is some(kept) { has_comment(spelling, kept) }
-
-  // The line end is never what's in the way.
-  claim if result is none {
-    every text in layouts_ending_in(:lf, assignment, comment) {
-      not is_spelling(text, setting, dialects)
-    }
-  }
-
-  for text in layouts(assignment, comment, line_end) {
-    if text == assignment or is_spelling(text, setting, dialects) { return text }
-  }
-
-  none
-}
-
-// Says whether every dialect reads the text as just this setting, below any comment that it has.
-fn is_spelling(text: Str, setting: Setting, dialects: [Dialect]) -> Bool {
-  comment_lines = if text.starts_with("#") { 1 } else { 0 }
-  dialects.all(dialect => reads_back(text, setting, dialect, comment_lines))
+// Says whether every dialect reads the layout as just this setting.
+fn is_spelling(layout: Layout, setting: Setting, dialects: [Dialect]) -> Bool {
+  dialects.all(dialect => reads_back(layout.text, setting, dialect, layout.comment_lines))
 }
 
 spec fn spells(text: Text, setting: Setting, dialects: [Dialect]) -> Bool {
@@ -110,19 +81,12 @@ spec fn spells(text: Text, setting: Setting, dialects: [Dialect]) -> Bool {
     or every dialect in dialects { reads_back(text, setting, dialect, comment_lines: 1) }
 }
 
-spec fn has_comment(spelling: Text, comment: Text) -> Bool {
-  spelling.starts_with(comment)
-    or (spelling.size > 0 and spelling.bytes[..spelling.size - 1].ends_with(comment))
-    or (spelling.ends_with("\r\n") and spelling.bytes[..spelling.size - 2].ends_with(comment))
-}
-
 fn is_acceptable(line: Str, setting: Setting, open_marks: [Mark], dialects: [Dialect]) -> Bool {
   not open_marks.any(mark => line.contains("{mark.char}"))
     and dialects.all(dialect => reads_back(line, setting, dialect))
 }
 
-// Says whether the text is just this assignment, with no reference in it, and nothing that would
-// run on into the lines after it. It comes after `comment_lines` lines that do nothing.
+// Says whether the text is just this setting, below `comment_lines` lines that do nothing.
 fn reads_back(text: Str, setting: Setting, dialect: Dialect, comment_lines: Size = 0) -> Bool {
   claim if result { not dialect.reserved_names.has(setting.name) }
   claim if result {
@@ -131,21 +95,26 @@ fn reads_back(text: Str, setting: Setting, dialect: Dialect, comment_lines: Size
     }
   }
 
+  line_of_setting(text, setting, dialect) == comment_lines
+}
+
+// Returns the index of the line that gives this setting. Returns none unless that's all that the
+// text does, with no reference in it, and nothing that would run on into the lines after it.
+fn line_of_setting(text: Str, setting: Setting, dialect: Dialect) -> Size? {
   file = syntax.parse(text, dialect)
   lines = file.lines
-  if lines.size < comment_lines + 2 or not file.open_quotes.is_empty() { return false }
-  :assignment(found_name, pieces) = lines[comment_lines] else return false
+  index = try lines.find_where(line => line is not :blank)
+  if index == lines.size - 1 or not file.open_quotes.is_empty() { return none }
+  :assignment(found_name, pieces) = lines[index] else return none
   is_value = match pieces {
     [] => setting.value.is_empty()
     [:literal(found_value)] => found_value == setting.value
     else => false
   }
 
-  found_name == setting.name
-    and is_value
-    and lines[..comment_lines].all(line => line is :blank)
-    and lines[comment_lines + 1..lines.size - 1].all(line => line is :continues(_))
+  is_alone = lines[index + 1..lines.size - 1].all(line => line is :continues(_))
     and lines[lines.size - 1] is :blank
+  if found_name == setting.name and is_value and is_alone { index } else { none }
 }
 
 // Proposes an assignment, ending in a line feed. Its references are always in braces.
