@@ -6,7 +6,7 @@ pub module
 must not panic
 must terminate
 
-part reading, spelling, layout, comparison, mending, rewriting, judging, report
+part reading, spelling, layout, comparison, mending, rewriting, place, judging, report
 
 import system
 import ./dialects { Mark, Quote }

@@ -2,20 +2,6 @@
 
 part of envfiles
 
-// All that the new text so far passes on to the next statement, so that it needn't be read again.
-data Place {
-  source: read Dialect,
-  targets: [Dialect],
-  // Each earlier statement has the source's effect for every target, so one scope serves them all.
-  scope: Scope,
-  unset_names: read UnsetNames,  // What the values in that scope rest on.
-  // The names whose variables are hidden from a reference, by an assignment or a flattened line.
-  hidden: read Set<Text>,
-  // The quotes that earlier statements have left open for some target.
-  open_quotes: [Quote],
-  is_top: Bool,
-}
-
 type Verdict =
   | stays(List<Quote>)  // It leaves these quotes open.
   | becomes(Text, ChangeKind)
@@ -77,13 +63,13 @@ fn Place.respell_lone_name(self, statement: Statement, setting: Setting) -> Verd
     has_comment(text, comment)
   }
 
-  // If it's flattened, as it must be where its variable is hidden, then that variable is named.
-  claim if result is :becomes(_, kind) and (kind is :flattened(_) or @hidden.has(setting.name)) {
+  // If it's flattened, as it must be where its variable is shadowed, then that variable is named.
+  claim if result is :becomes(_, kind) and (kind is :flattened(_) or @shadowed.has(setting.name)) {
     kind == :flattened([setting.name])
   }
 
   name = setting.name
-  if not @hidden.has(name)
+  if not @shadowed.has(name)
       and @spell_with_references(statement, setting, [:braced(name)]) is some(kept)
       and @targets.all(target => is_one_reference(kept, target)) {
     return @finish(kept, statement, :respelled)
@@ -165,13 +151,6 @@ fn names_in(pieces: [Piece]) -> List<Text> {
   names.keys()
 }
 
-// Returns the first name that a statement's value rests on which isn't set and has no default. A
-// lone name has none, since it doesn't see earlier lines.
-fn Place.unset_name_in(self, statement: Statement) -> Frozen<Text>? {
-  :assignment(_, pieces) = statement.parsed else return none
-  first_unset_name(pieces, @source.references.defaults, @scope, @unset_names)
-}
-
 fn why_unspelled(setting: Setting, targets: [Dialect]) -> ObstacleReason {
   var lacking = List<Text>()
   for index, target in targets {
@@ -203,40 +182,4 @@ fn Place.make_inert(self, statement: Statement) -> Verdict {
     else return :obstructs(:no_safe_form)
 
   :becomes(text, kind)
-}
-
-// Says whether new text has this meaning here for every target, and no bearing on later lines.
-fn Place.can_write(self, text: Str, meaning: Meaning) -> Bool {
-  @try_out(text, meaning, is_last: false) is some([])
-}
-
-// Returns the quotes that the text would leave open here. Returns none if some target would give it
-// another meaning, or join it to a statement above or below.
-fn Place.try_out(self, text: Str, meaning: Meaning, is_last: Bool) -> List<Quote>? {
-  if @open_quotes.any(quote => syntax.would_close(text, quote)) { return none }
-
-  // A line feed in front keeps a byte order mark from being skipped.
-  placed = if @is_top { "{text}" } else { "\n{text}" }
-  var left_open = List<Quote>()
-  for target in @targets {
-    file = syntax.parse(placed, target)
-    if not is_last and file.lines.last() is not some(:blank) { return none }
-    if not has_just_effect(file.lines, meaning, target, @scope) { return none }
-    for open in file.open_quotes { left_open.push_unique(try target.quote_for(open.mark.char)) }
-  }
-
-  left_open
-}
-
-// Says whether the lines do what `meaning` does, and nothing else.
-fn has_just_effect(lines: [syntax.Line], meaning: Meaning, dialect: Dialect, scope: Scope) -> Bool {
-  var effect = Meaning.nothing
-  for line in lines {
-    found = meaning_of(line, dialect, scope, room_for(meaning)) else return false
-    if found is :nothing | :continues(_) { continue }
-    if effect is not :nothing { return false }
-    effect = found
-  }
-
-  effect == meaning
 }

@@ -209,9 +209,11 @@ fn may_uncover_own_name(reading: Reading, start: Size, end: Size, setting: Setti
 // So could the lines from `end` on that the reader took as part of a value, or those below them.
 fn may_release_own_name(reading: Reading, end: Size, rest: [Str], variables: Variables) -> Bool {
   if reading.lines.get(end) is not some(:continues(_)) { return false }
+
+  // A spelling can change what the lines above set or put in doubt, so only the caller's variables
+  // are counted on to give a supplied name its value.
   earlier = Map<Text, Text?>()
-  unknown = Doubts()
-  scope = Scope { earlier, variables, doubts: unknown }
+  scope = Scope.without_doubts(earlier, variables)
   parse_alone(rest, reading.dialect).lines.any(line => match line {
     :assignment(name, pieces) =>
       is_shield(reading, name, end) or scope.has_own_name(pieces, reading.dialect)

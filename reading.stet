@@ -116,7 +116,7 @@ pub fn examine(
 
   file = syntax.parse(text, dialect)
   var lines = List<Meaning>(), values = Map<Text, Text?>(), room: Size = max_total_size
-  var unknown = Doubts(), shielded = Set<Int>()
+  var doubts = Doubts(), shielded = Set<Int>()
   for index, line in file.lines {
     invariant lines.size == index
     invariant every i in 0..index {
@@ -124,10 +124,10 @@ pub fn examine(
     }
 
     invariant holds_just(values, lines)
-    invariant doubts_just(unknown, file.lines[..index], lines, dialect)
+    invariant doubts_just(doubts, file.lines[..index], lines, dialect)
     invariant lines.sum(meaning => value_size(meaning)) + room == max_total_size
 
-    scope = Scope { earlier: values, variables, doubts: unknown }
+    scope = Scope { earlier: values, variables, doubts }
     meaning = meaning_of(line, dialect, scope, room) else fail TooLarge { line: index + 1 }
     if meaning is :sets(_)
         and line is :assignment(_, pieces)
@@ -139,13 +139,13 @@ pub fn examine(
       :sets(setting) => {
         room = Size.of(room - setting.value.size) else fail TooLarge { line: index + 1 }
         values[setting.name] = some(setting.value)
-        unknown.settle(setting.name)
+        doubts.settle(setting.name)
       }
       :clears(name) => {
         values[name] = none
-        unknown.settle(name)
+        doubts.settle(name)
       }
-      :refused(reason) => if spoils_file(reason, dialect) { unknown.raise(reach_of(line)) }
+      :refused(reason) => if spoils_file(reason, dialect) { doubts.raise(reach_of(line)) }
       :nothing | :continues(_) => {}
     }
 
@@ -177,11 +177,11 @@ spec fn follows_from(
   variables: Variables,
 ) -> Bool {
   any values: Map<Text, Text?> {
-    any unknown: Doubts {
+    any doubts: Doubts {
       any room: Size {
         holds_just(values, earlier)
-          and doubts_just(unknown, parsed, earlier, dialect)
-          and meaning_of(line, dialect, Scope { earlier: values, variables, doubts: unknown }, room)
+          and doubts_just(doubts, parsed, earlier, dialect)
+          and meaning_of(line, dialect, Scope { earlier: values, variables, doubts }, room)
             == meaning
       }
     }
@@ -193,13 +193,13 @@ spec fn holds_just(values: Map<Text, Text?>, lines: [Meaning]) -> Bool {
 }
 
 spec fn doubts_just(
-  unknown: Doubts,
+  doubts: Doubts,
   parsed: [syntax.Line],
   lines: [Meaning],
   dialect: Dialect,
 ) -> Bool {
   every name: Text {
-    unknown.has(name) == is_in_doubt(parsed, lines, dialect, name)
+    doubts.has(name) == is_in_doubt(parsed, lines, dialect, name)
   }
 }
 
@@ -301,7 +301,7 @@ pub fn Reading.problems(self) -> List<Problem> {
 }
 
 // Says whether the reader really ends up with these settings. It doesn't if it refuses the file,
-// and it may not if there's a line whose effect is unknown.
+// and it may not if there's a line whose effect is doubts.
 pub fn Reading.is_usable(self) -> Bool {
   claim result == every meaning in @lines {
     if meaning is :refused(reason) {

@@ -202,23 +202,13 @@ fn rewrite_statements(
   }
 
   var text = "", changes = List<Change>(), obstacles = List<Obstacle>()
-  var values = Map<Text, Text?>(), unset_names = UnsetNames(), hidden = Set<Text>()
-  var open_quotes = List<Quote>()
-  unknown = Doubts()
+  var place = Place { source, targets, variables }
   for statement in statements {
     line = statement.line
-    scope = Scope { earlier: values, variables, doubts: unknown }
-    place = Place { source, targets, scope, unset_names, hidden, open_quotes, is_top: line == 1 }
     verdict = place.judge(statement)
-
-    // An obstacle passes on no unset name, so that it causes no others.
-    unset = if verdict is :obstructs(_) { none } else { place.unset_name_in(statement) }
-    is_hiding = statement.parsed is :assignment(_, _) or verdict is :becomes(_, :flattened(_))
+    place.move_past(statement, verdict)
     match take verdict {
-      :stays(left_open) => {
-        text.add(statement.text)
-        for quote in left_open { open_quotes.push_unique(quote) }
-      }
+      :stays(_) => text.add(statement.text)
       :becomes(new_text, kind) => {
         text.add(new_text)
         changes.push(Change {
@@ -231,22 +221,6 @@ fn rewrite_statements(
       }
       :obstructs(reason) => obstacles.push(Obstacle { line, name: statement.name(), reason })
     }
-
-    // An obstacle has its effect too, so that it causes no others.
-    name = match statement.meaning {
-      :sets(setting) => {
-        values[setting.name] = some(setting.value)
-        setting.name
-      }
-      :clears(cleared) => {
-        values[cleared] = none
-        cleared
-      }
-      :nothing | :continues(_) | :refused(_) => continue
-    }
-
-    if is_hiding { hidden.add(name) }
-    if unset is some(found) { unset_names[name] = found } else { _ = unset_names.swap_remove(name) }
   }
 
   if obstacles.is_empty() { :done(text, changes) } else { :obstructed(obstacles) }

@@ -12,6 +12,12 @@ pub data Scope {
   doubts: read Doubts,
 }
 
+const no_doubts = Doubts()
+
+pub fn Scope.without_doubts(earlier: Map<Text, Text?>, variables: Map<Text, Text>) -> Scope {
+  Scope { earlier, variables, doubts: no_doubts }
+}
+
 pub fn Scope.get(self, name: Str) -> Str? fails Reason {
   if @doubts.has(name) { fail :unknown_reference(name) }
   @find(name)
@@ -95,7 +101,7 @@ pub fn first_unset_name(
   pieces: [Piece],
   defaults: Defaults,
   scope: Scope,
-  behind: UnsetNames,
+  rests_on: UnsetNames,
 ) -> Frozen<Text>? {
   var unused_defaults = 0  // This counts the open defaults that are being skipped.
   for piece in pieces {
@@ -106,7 +112,7 @@ pub fn first_unset_name(
     }
 
     name = piece.reference() else continue
-    if behind.get(name) is some(unset) { return unset }
+    if rests_on.get(name) is some(unset) { return unset }
     found = scope.find(name)
     if piece is :open_default(_) {
       if found is some(value) and beats_default(value, defaults) { unused_defaults = 1 }
