@@ -10,7 +10,7 @@ part reading, spelling, layout, comparison, mending, rewriting, place, judging, 
 
 import system
 import ./dialects { Mark, Quote }
-import ./internal/doubts { Doubts, Reach, reaches }
+import ./internal/doubts { Doubts, reach_of, reaches }
 import ./internal/expansion { Scope, UnsetNames, expand, first_unset_name }
 import ./internal/pieces { Piece }
 import ./internal/reasons

@@ -212,15 +212,6 @@ spec fn is_in_doubt(parsed: [syntax.Line], lines: [Meaning], dialect: Dialect, n
     or is_in_doubt(parsed[..parsed.size - 1], lines[..lines.size - 1], dialect, name)
 }
 
-// Returns the names that a line may set.
-fn reach_of(line: syntax.Line) -> Reach {
-  match line {
-    :assignment(name, _) | :lone_name(name) => :names([name])
-    :bad(_, reach) => reach
-    :blank | :continues(_) => :names([])
-  }
-}
-
 // Returns none if a value outgrows `room` while it's being expanded.
 fn meaning_of(line: syntax.Line, dialect: Dialect, scope: Scope, room: Size) -> Meaning? {
   match line {

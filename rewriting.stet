@@ -182,8 +182,8 @@ fn statements_of(text: Str, reading: Reading) -> List<Statement> {
 fn Statement.name(self) -> Text? {
   match @parsed {
     :assignment(name, _) | :lone_name(name) => name
-    :bad(_, :names(names)) => try names.first()
-    :bad(_, :any_name) | :blank | :continues(_) => none
+    :bad(_, assignment) => assignment?.name
+    :blank | :continues(_) => none
   }
 }
 

@@ -1,6 +1,9 @@
 // Keeps track of the names whose values aren't known, since a line that can't be read may have set
 // them.
 
+import ./pieces { is_identifier, is_identifier_char }
+import ./syntax { Line }
+
 // The names that a line may have set.
 pub type Reach = names(List<Text>) | any_name
 
@@ -42,4 +45,40 @@ pub spec fn reaches(reach: Reach, name: Text) -> Bool {
     :names(names) => names.has(name)
     :any_name => true
   }
+}
+
+// Returns the names that a line may set.
+pub fn reach_of(line: Line) -> Reach {
+  match line {
+    :assignment(name, _) | :lone_name(name) => :names([name])
+    :bad(_, some(bad)) => :names([bad.name] + names_set_in(bad.source))
+
+    // This may be a command, such as one that reads another file.
+    :bad(_, none) => :any_name
+    :blank | :continues(_) => :names([])
+  }
+}
+
+// Returns the names that a bad assignment may set on the way, going only by how they're written.
+fn names_set_in(source: Str) -> List<Text> {
+  // It may hold other assignments, as "export A=1 B=2" does.
+  var names = List<Text>(), word = ""
+  for c in source.chars {
+    if c == '=' { names.push(word) }
+    if is_identifier_char(c) { word.push_char(c) } else { word.clear() }
+  }
+
+  // ${NAME:=default} assigns the default.
+  for index, part in source.split_text("$\{").list() {
+    if index > 0 and part.cut_text(":=") is (name, some(_)) { names.push(name) }
+  }
+
+  // Arithmetic can assign any name that's in it.
+  if source.cut_text("$((").1 is some(rest) {
+    for term in rest.char_list().split_where(c => not is_identifier_char(c)) {
+      if is_identifier(term) { names.push(Text.from_chars(term)) }
+    }
+  }
+
+  names
 }

@@ -1,16 +1,18 @@
 // Splits a file into statements by one dialect's rules. It never sees a variable.
 
 import ../dialects { Dialect, Mark, Quote, Style }
-import ./doubts { Reach }
-import ./pieces { Piece, is_identifier, is_identifier_char }
+import ./pieces { Piece, is_identifier }
 import ./reasons { Reason }
 
 pub type Line =
   | assignment(Text, List<Piece>)
   | lone_name(Text)
   | blank
-  | continues(Int)  // It's part of the statement that starts on that line.
-  | bad(Reason, Reach)
+  | continues(Int)                    // It's part of the statement that starts on that line.
+  | bad(Reason, Box<BadAssignment>?)  // The Box keeps a Line small.
+
+// A statement that's refused, but has a name and an =. `source` is the whole statement.
+pub data BadAssignment { name: Text, source: Text }
 
 // A quote that was searched to the end of the file, so that a later mark could still close it.
 pub data OpenQuote { mark: Mark, line: Int }
@@ -81,7 +83,9 @@ pub fn parse(text: Str, dialect: Dialect) -> File {
       refusal = :reserved_name(name)
     }
 
-    if refusal is some(reason) { line = :bad(reason, reach_of(source, scanner.assigned)) }
+    if refusal is some(reason) {
+      line = :bad(reason, bad_assignment(scanner.assigned, source))
+    }
 
     lines.push(line)
     lines.grow_by(continued, :continues(scanner.line))
@@ -91,40 +95,16 @@ pub fn parse(text: Str, dialect: Dialect) -> File {
   File { lines, open_quotes: scanner.open_quotes, trimmings: scanner.trimmings }
 }
 
+fn bad_assignment(assigned: Text?, source: [Char]) -> Box<BadAssignment>? {
+  Box.of(BadAssignment { name: try assigned, source: Text.from_chars(source) })
+}
+
 // Says whether these lines would end a quote that an earlier line has left open.
 pub fn would_close(text: Str, quote: Quote) -> Bool {
   chars = "\n{text}".char_list()
   dialect = Dialect { name: "any" }  // Only the quote's own rules say where it ends.
   var scanner = Scanner { chars, dialect }
   scanner.find_closing(quote, 1) is not none
-}
-
-// A bad assignment may hold others, as "export A=1 B=2" does. Any other bad statement may be a
-// command, such as one that reads another file.
-fn reach_of(source: [Char], assigned: Text?) -> Reach {
-  var names: List<Text> = [assigned else return :any_name], word = ""
-  for c in source {
-    if c == '=' { names.push(word) }
-    if is_identifier_char(c) { word.push_char(c) } else { word.clear() }
-  }
-
-  :names(names + set_by_expansions(Text.from_chars(source)))
-}
-
-// Returns the NAME of each ${NAME:=, and every name after a $((, since arithmetic can assign any.
-fn set_by_expansions(source: Str) -> List<Text> {
-  var names = List<Text>()
-  for index, part in source.split_text("$\{").list() {
-    if index > 0 and part.cut_text(":=") is (name, some(_)) { names.push(name) }
-  }
-
-  if source.cut_text("$((").1 is some(rest) {
-    for word in rest.char_list().split_where(c => not is_identifier_char(c)) {
-      if is_identifier(word) { names.push(Text.from_chars(word)) }
-    }
-  }
-
-  names
 }
 
 // Returns the characters that the dialect sees, and an Extent for each line.
