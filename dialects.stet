@@ -131,9 +131,15 @@ pub data References {
 // Except in a shell, the name in braces needn't be an identifier, so ${A-x} refers to "A-x". One
 // with a colon that doesn't start a default, such as ${A:?x}, is ordinary text.
 pub type Forms =
-  | braced  // ${NAME}. Any other $ is an ordinary character.
+  | braced          // ${NAME}. Any other $ is an ordinary character.
   | braced_or_bare  // $NAME too.
-  | shell  // Both, even in a default. Its other forms, such as $(date) and $1, are unsupported.
+  // Both, even in a default. Its other forms, such as $(date) and $1, are unsupported. This also
+  // marks the reader as a shell, which makes three more things unsupported:
+  // - A $ just before a quote that's joined to it, as in $'a'.
+  // - An unquoted {a,b} or {1..3} in a value after `export`, which bash expands and dash doesn't.
+  // - A word after `export` that isn't a valid name, but is an option or has a quote, a backslash,
+  //   a wildcard, a { or a $ in it.
+  | shell
 
 // When ${NAME:-text} stands for the text.
 pub type Defaults = never | if_unset | if_unset_or_empty

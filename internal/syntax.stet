@@ -54,45 +54,60 @@ pub fn parse(text: Str, dialect: Dialect) -> File {
   (chars, extents) = normalized(text, dialect)
   var scanner = Scanner { chars, dialect }, lines = List<Line>()
   while lines.size < extents.size {
-    start = extents[lines.size].start
-    scanner.at = start
-    scanner.line = lines.size + 1
-    scanner.assigned = none
-    var refusal: Reason? = none
-    var line = scanner.statement() catch reason {
-      refusal = reason
-      Line.blank
-    }
-
-    comment = if refusal is none and line is not :blank { scanner.comment() } else { none }
-    scanner.skip_while(c => c != '\n')
-    later = extents[lines.size + 1..]
-    continued = later.find_where(extent => extent.start > scanner.at) else later.size
-    taken = extents[lines.size..lines.size + 1 + continued]
-    if dialect.max_line_size is some(limit) and taken.any(extent => extent.size > limit) {
-      refusal = :too_long
-    }
-
-    source = chars[start..scanner.at]
-    if source.first_where(c => is_unsupported(c, dialect)) is some(c) { refusal = :unsupported(c) }
-
-    // No other value would mend UID=$(id -u), so the name is the better reason.
-    if scanner.assigned is some(name)
-        and dialect.reserved_names.has(name)
-        and refusal is none | some(:unsupported(_)) {
-      refusal = :reserved_name(name)
-    }
-
-    if refusal is some(reason) {
-      line = :bad(reason, bad_assignment(scanner.assigned, source))
-    }
-
+    (line, continued) = scanner.scan(lines.size, extents)
     lines.push(line)
     lines.grow_by(continued, :continues(scanner.line))
-    if comment is some(found) { scanner.trimmings.comments[lines.size - 1] = found }
   }
 
   File { lines, open_quotes: scanner.open_quotes, trimmings: scanner.trimmings }
+}
+
+// Reads the statement that starts on the line at `index`, and notes its comment. Returns it with
+// the number of lines that it goes on for after that one.
+fn Scanner.scan(edit self, index: Size, extents: [Extent]) -> (Line, Size) {
+  proved require index < extents.size and extents[index].start <= @chars.size
+
+  start = extents[index].start
+  @at = start
+  @line = index + 1
+  @assigned = none
+  var syntax_error: Reason? = none
+  line = @statement() catch reason {
+    syntax_error = reason
+    Line.blank
+  }
+
+  comment = if line is :blank { none } else { @comment() }
+  @skip_while(c => c != '\n')
+  later = extents[index + 1..]
+  continued = later.find_where(extent => extent.start > @at) else later.size
+  if comment is some(found) { @trimmings.comments[index + continued] = found }
+
+  source = @chars[start..@at]
+  taken = extents[index..index + 1 + continued]
+  reason = @refusal(source, taken, syntax_error) else return (line, continued)
+  (:bad(reason, bad_assignment(@assigned, source)), continued)
+}
+
+// Returns why the current statement is refused, if it is. A character that's unsupported anywhere
+// comes first, then a line that's too long, and then whatever stopped the scanner.
+fn Scanner.refusal(self, source: [Char], extents: [Extent], take syntax_error: Reason?) -> Reason? {
+  reason: Reason? = if first_unsupported(source, @dialect) is some(c) {
+    :unsupported(c)
+  } else if @dialect.max_line_size is some(limit) and extents.any(extent => extent.size > limit) {
+    :too_long
+  } else {
+    syntax_error
+  }
+
+  // A reserved name outranks only what's unsupported, since no other value would mend UID=$(id -u).
+  if @assigned is some(name)
+      and @dialect.reserved_names.has(name)
+      and reason is none | some(:unsupported(_)) {
+    return :reserved_name(name)
+  }
+
+  reason
 }
 
 fn bad_assignment(assigned: Text?, source: [Char]) -> Box<BadAssignment>? {
@@ -126,9 +141,16 @@ fn normalized(text: Str, dialect: Dialect) -> (List<Char>, List<Extent>) {
 }
 
 // No environment can hold a NUL. A CR that ends a line would give dialects different line numbers.
-fn is_unsupported(c: Char, dialect: Dialect) -> Bool {
-  c == '\0' or (c == '\r' and dialect.carriage_returns is :end_lines)
+fn first_unsupported(source: [Char], dialect: Dialect) -> Char? {
+  try if dialect.carriage_returns is :end_lines {
+    source.first_where(c => c is '\0' | '\r')
+  } else {
+    source.first_where(c => c == '\0')
+  }
 }
+
+// A reader that has a shell's references is taken to have its rules for export and $' too.
+fn is_shell(dialect: Dialect) -> Bool { dialect.references.forms is :shell }
 
 fn is_blank(c: Char, dialect: Dialect) -> Bool { dialect.blanks.any(blank => blank == c) }
 
@@ -186,21 +208,22 @@ fn Scanner.name(edit self, is_exported: Bool) -> Text fails Reason {
   }
 
   if not is_valid {
-    // A shell's export has options. It also takes the quotes off its word and expands it, which may
-    // leave a good name.
-    if is_exported and dialect.references.forms is :shell {
-      if name.first() == '-' { fail :unsupported('-') }
-      if name.first_where(c => c is '\\' | '\'' | '"' | '$' | '*' | '?' | '[' | '{') is some(c) {
-        fail :unsupported(c)
-      }
-    }
-
+    if is_exported and is_shell(dialect) { check_export_word(name) }
     fail @refusal_at(@at - 1, :bad_name)
   }
 
   // Some readers take the quotes off a name, and others don't.
   if dialect.quote_for(name[0]) is not none { fail :unsupported(name[0]) }
   Text.from_chars(name)
+}
+
+// A shell's export has options. It also takes the quotes off its word and expands it, which may
+// leave a good name.
+fn check_export_word(word: [Char]) fails Reason {
+  if word.first() == '-' { fail :unsupported('-') }
+  if word.first_where(c => c is '\\' | '\'' | '"' | '$' | '*' | '?' | '[' | '{') is some(c) {
+    fail :unsupported(c)
+  }
 }
 
 fn Scanner.value(edit self, is_exported: Bool) -> List<Piece> fails Reason {
@@ -229,13 +252,11 @@ fn Scanner.value(edit self, is_exported: Bool) -> List<Piece> fails Reason {
     if not (@at > part_start and @is_at_joined_quote()) { break }
 
     // Shells differ over $'…' and $"…".
-    if part.last() == '$' and dialect.references.forms is :shell { fail :unsupported('$') }
+    if part.last() == '$' and is_shell(dialect) { fail :unsupported('$') }
   }
 
   // Shells differ over braces in an argument, which is what follows export.
-  if is_exported and dialect.references.forms is :shell and has_brace_list(outside_quotes) {
-    fail :unsupported('{')
-  }
+  if is_exported and is_shell(dialect) and has_brace_list(outside_quotes) { fail :unsupported('{') }
 
   @skip_blanks()
   if not @is_at_end_or_comment() { fail @refusal_at(@at, :misplaced_space) }
