@@ -164,8 +164,7 @@ fn can_stand_alone(sources: [Str], dialects: [Dialect]) -> Bool {
 }
 
 fn parse_alone(sources: [Str], dialect: Dialect) -> syntax.File {
-  // The first line feed keeps a byte order mark from being skipped.
-  syntax.parse("\n{sources.join("\n")}\n", dialect)
+  syntax.parse("{sources.join("\n")}\n", dialect, is_top: false)
 }
 
 // A reader that refuses unset names could refuse a later line if a spelling took a name from it,

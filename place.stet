@@ -78,12 +78,9 @@ fn Place.can_write(self, text: Str, meaning: Meaning) -> Bool {
 // another meaning, or join it to a statement above or below.
 fn Place.try_out(self, text: Str, meaning: Meaning, is_last: Bool) -> List<Quote>? {
   if @open_quotes.any(quote => syntax.would_close(text, quote)) { return none }
-
-  // A line feed in front keeps a byte order mark from being skipped.
-  placed = if @is_top { "{text}" } else { "\n{text}" }
   var left_open = List<Quote>()
   for target in @targets {
-    file = syntax.parse(placed, target)
+    file = syntax.parse(text, target, @is_top)
     if not is_last and file.lines.last() is not some(:blank) { return none }
     if not has_just_effect(file.lines, meaning, target, @scope()) { return none }
     for open in file.open_quotes { left_open.push_unique(try target.quote_for(open.mark.char)) }

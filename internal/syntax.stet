@@ -38,20 +38,21 @@ type Scanner {
   trimmings: Trimmings = Trimmings {},
   // For each Mark, how far a search has gone without finding one that closes. This keeps many
   // unclosed quotes from taking quadratic time.
-  searched: [Size; 3] = [0; 3],
+  searched: [Size?; 3] = [none; 3],
 } where at <= chars.size
 
 // Where a line starts among the characters, and how many bytes it has in the file.
 data Extent { start: Size, size: Size }
 
-// Returns one Line more than the text has line feeds, whatever the dialect.
-pub fn parse(text: Str, dialect: Dialect) -> File {
+// Returns one Line more than the text has line feeds, whatever the dialect. `is_top` says whether
+// the text starts its file, which is the only place where a byte order mark is skipped.
+pub fn parse(text: Str, dialect: Dialect, is_top: Bool = true) -> File {
   claim result.lines.size == text.split('\n').list().size
   claim every line in result.lines {
     if line is :assignment(name, _) { not dialect.reserved_names.has(name) }
   }
 
-  (chars, extents) = normalized(text, dialect)
+  (chars, extents) = normalized(text, dialect, is_top)
   var scanner = Scanner { chars, dialect }, lines = List<Line>()
   while lines.size < extents.size {
     (line, continued) = scanner.scan(lines.size, extents)
@@ -116,14 +117,14 @@ fn bad_assignment(assigned: Text?, source: [Char]) -> Box<BadAssignment>? {
 
 // Says whether these lines would end a quote that an earlier line has left open.
 pub fn would_close(text: Str, quote: Quote) -> Bool {
-  chars = "\n{text}".char_list()
+  chars = text.char_list()
   dialect = Dialect { name: "any" }  // Only the quote's own rules say where it ends.
   var scanner = Scanner { chars, dialect }
-  scanner.find_closing(quote, 1) is not none
+  scanner.find_closing(quote, 0) is not none
 }
 
 // Returns the characters that the dialect sees, and an Extent for each line.
-fn normalized(text: Str, dialect: Dialect) -> (List<Char>, List<Extent>) {
+fn normalized(text: Str, dialect: Dialect, is_top: Bool) -> (List<Char>, List<Extent>) {
   claim result.1.size == text.split('\n').list().size
   claim every extent in result.1 { extent.start <= result.0.size }
 
@@ -132,7 +133,10 @@ fn normalized(text: Str, dialect: Dialect) -> (List<Char>, List<Extent>) {
     if index > 0 { chars.push('\n') }
     extents.push(Extent { start: chars.size, size: source.size })
     var body = source
-    if index == 0 and dialect.skips_byte_order_mark { body = body.trim_prefix("\u{feff}") }
+    if is_top and index == 0 and dialect.skips_byte_order_mark {
+      body = body.trim_prefix("\u{feff}")
+    }
+
     if dialect.carriage_returns is not :kept { body = body.trim_suffix("\r") }
     for c in body.chars { chars.push(c) }
   }
@@ -316,11 +320,11 @@ fn Scanner.quoted(edit self, quote: Quote) -> [Char]? fails Reason {
 fn Scanner.find_closing(edit self, quote: Quote, start: Size) -> Size? {
   claim if result is some(end) { start <= end < @chars.size }
 
-  if start <= @searched[Int(quote.mark)] { return none }
+  if @searched[Int(quote.mark)] is some(reached) and start <= reached { return none }
   var at = start, fallback: Size? = none
   while @chars.get(at) is some(c) and (quote.is_multiline or c != '\n') {
     if c == quote.mark.char {
-      if quote.closing is :unescaped or @chars[at - 1] != '\\' { return at }
+      if quote.closing is :unescaped or @chars.get(at - 1) != '\\' { return at }
       fallback = at
     }
 
