@@ -234,6 +234,9 @@ fn Scanner.value(edit self, is_exported: Bool) -> List<Piece> fails Reason {
   dialect = @dialect
   if dialect.spaces is :trimmed { @skip_blanks() }
   value_start = @at
+
+  // Shells differ over braces in an argument, which is what follows export.
+  is_argument = is_exported and is_shell(dialect)
   var value = List<Piece>(), outside_quotes = List<Char>()
   loop {
     decreases @chars.size - @at
@@ -251,7 +254,7 @@ fn Scanner.value(edit self, is_exported: Bool) -> List<Piece> fails Reason {
 
     part_start = @at
     part = @unquoted(value_start)
-    outside_quotes.extend(part)
+    if is_argument { outside_quotes.extend(part) }
     pieces.decode(part, dialect.unquoted, dialect.references, edit value)
     if not (@at > part_start and @is_at_joined_quote()) { break }
 
@@ -259,9 +262,7 @@ fn Scanner.value(edit self, is_exported: Bool) -> List<Piece> fails Reason {
     if part.last() == '$' and is_shell(dialect) { fail :unsupported('$') }
   }
 
-  // Shells differ over braces in an argument, which is what follows export.
-  if is_exported and is_shell(dialect) and has_brace_list(outside_quotes) { fail :unsupported('{') }
-
+  if is_argument and has_brace_list(outside_quotes) { fail :unsupported('{') }
   @skip_blanks()
   if not @is_at_end_or_comment() { fail @refusal_at(@at, :misplaced_space) }
   value
