@@ -1,6 +1,6 @@
 // Replaces the references in a value.
 
-import ../dialects { Defaults, Dialect, References }
+import ../dialects { Defaults, Dialect, UnsetReference }
 import ./doubts { Doubts }
 import ./pieces { Piece }
 import ./reasons { Reason }
@@ -18,20 +18,71 @@ pub fn Scope.without_doubts(earlier: Map<Text, Text?>, variables: Map<Text, Text
   Scope { earlier, variables, doubts: no_doubts }
 }
 
-pub fn Scope.get(self, name: Str) -> Str? fails Reason {
-  if @doubts.has(name) { fail :unknown_reference(name) }
-  @find(name)
-}
-
 fn Scope.find(self, name: Str) -> Str? {
   if @earlier.get(name) is some(value) { value else "" } else { try @variables.get(name) }
+}
+
+// One step of a walk through a value's pieces, which skips the defaults that aren't used.
+data Step {
+  piece: read Piece,
+  // The value that a reference stands for. It's none if there's none, or if its default is used.
+  found: Str?,
+  next: Size,  // The index of the piece to go on with.
+}
+
+// Says whether the piece refers to a name that isn't set, and has no default for it.
+fn Step.is_unset(self) -> Bool { @piece is :bare(_) | :braced(_) and @found is none }
+
+fn Scope.step_at(self, at: Size, pieces: [Piece], defaults: Defaults) -> Step {
+  proved require at < pieces.size
+
+  piece = pieces[at]
+  name = piece.reference() else return Step { piece, found: none, next: at + 1 }
+  found = @find(name)
+  if piece is not :open_default(_) { return Step { piece, found, next: at + 1 } }
+
+  // A name that's in doubt may have a value, so its default can't be counted on.
+  if (found is some(value) and beats_default(value, defaults)) or @doubts.has(name) {
+    Step { piece, found, next: end_of_default(at, pieces) }
+  } else {
+    Step { piece, found: none, next: at + 1 }
+  }
+}
+
+fn beats_default(value: Str, defaults: Defaults) -> Bool {
+  not (value.is_empty() and defaults is :if_unset_or_empty)
+}
+
+// Returns the index just past the default that opens at `start`, with any that are inside it.
+fn end_of_default(start: Size, pieces: [Piece]) -> Size {
+  proved require start < pieces.size
+
+  claim start < result <= pieces.size
+
+  var depth = 0
+  for index in start..pieces.size {
+    if pieces[index] is :open_default(_) { depth += 1 }
+    if pieces[index] is :close_default { depth -= 1 }
+    if depth == 0 { return index + 1 }
+  }
+
+  pieces.size
+}
+
+// Returns why a piece can't be expanded.
+fn Scope.refusal(self, step: Step, dialect: Dialect) -> Reason? {
+  name = try step.piece.reference()
+  if @own_name_refusal(name, dialect) is some(reason) { return reason }
+  if @doubts.has(name) { return :unknown_reference(name) }
+  if dialect.references.unset is :refused and step.is_unset() { return :unset_reference(name) }
+  none
 }
 
 // Returns why a reference can't be followed, if only the reader knows this name's value.
 fn Scope.own_name_refusal(self, name: Str, dialect: Dialect) -> Reason? {
   if dialect.reserved_names.has(name) { return :reserved_name(name) }
 
-  // Passing a name that's in doubt wouldn't settle it, so `get` has the better reason.
+  // Passing a name that's in doubt wouldn't settle it, so the doubt is the better reason.
   if not dialect.supplied_names.has(name) or @doubts.has(name) { return none }
   has_value = @earlier.get(name) is some(some(_)) or @variables.has(name)
   if has_value { none } else { :supplied_name(name) }
@@ -51,40 +102,20 @@ pub fn expand(pieces: [Piece], dialect: Dialect, scope: Scope, room: Size) -> Te
   claim if pieces.is_empty() { succeeds and result == "" }
   claim if pieces is [:literal(text)] { succeeds and (result is none or result == text) }
 
-  references = dialect.references
-  var value: Text? = "", refusal: Reason? = none
-  var unused_defaults = 0  // This counts the open defaults that are being skipped.
-  for piece in pieces {
-    if unused_defaults > 0 {
-      if piece is :open_default(_) { unused_defaults += 1 }
-      if piece is :close_default { unused_defaults -= 1 }
-      continue
+  var value: Text? = "", refusal: Reason? = none, at: Size = 0
+  while at < pieces.size {
+    step = scope.step_at(at, pieces, dialect.references.defaults)
+    if scope.refusal(step, dialect) is some(reason) {
+      // The first reason counts, unless one of the reader's own names follows. A reader may just
+      // skip a line for any other reason, but that one spoils the file.
+      is_own_name = reason is :reserved_name(_) | :supplied_name(_)
+      if refusal is none or is_own_name { refusal = reason }
+      if is_own_name { break }
+    } else {
+      add_step(edit value, step, dialect.references.unset, room)
     }
 
-    if piece.reference() is some(name) and scope.own_name_refusal(name, dialect) is some(reason) {
-      fail reason
-    }
-
-    {
-      match piece {
-        :literal(text) => add(edit value, text, room)
-        :bare(name) =>
-          add(edit value, scope.get(name) else if_unset(name, "${name}", references), room)
-        :braced(name) =>
-          add(edit value, scope.get(name) else if_unset(name, "$\{{name}\}", references), room)
-        :open_default(name) => if scope.get(name) is some(found)
-            and beats_default(found, references.defaults) {
-          add(edit value, found, room)
-          unused_defaults = 1
-        }
-        :close_default => {}
-      }
-    } catch reason {
-      // A reader may just skip this line, so look on for one of its own names, which spoils the
-      // file.
-      if refusal is none { refusal = reason }
-      if piece is :open_default(_) { unused_defaults = 1 }
-    }
+    at = step.next
   }
 
   if refusal is some(reason) { fail reason }
@@ -103,41 +134,32 @@ pub fn first_unset_name(
   scope: Scope,
   rests_on: UnsetNames,
 ) -> Frozen<Text>? {
-  var unused_defaults = 0  // This counts the open defaults that are being skipped.
-  for piece in pieces {
-    if unused_defaults > 0 {
-      if piece is :open_default(_) { unused_defaults += 1 }
-      if piece is :close_default { unused_defaults -= 1 }
-      continue
+  var at: Size = 0
+  while at < pieces.size {
+    step = scope.step_at(at, pieces, defaults)
+    if step.piece.reference() is some(name) {
+      if rests_on.get(name) is some(unset) { return unset }
+      if step.is_unset() { return Frozen.of(copy name) }
     }
 
-    name = piece.reference() else continue
-    if rests_on.get(name) is some(unset) { return unset }
-    found = scope.find(name)
-    if piece is :open_default(_) {
-      if found is some(value) and beats_default(value, defaults) { unused_defaults = 1 }
-    } else if found is none {
-      return Frozen.of(copy name)
-    }
+    at = step.next
   }
 
   none
+}
+
+fn add_step(edit value: Text?, step: Step, unset: UnsetReference, room: Size) {
+  if step.found is some(found) { return add(edit value, found, room) }
+  match step.piece {
+    :literal(text) => add(edit value, text, room)
+    :bare(name) => if unset is :kept { add(edit value, "${name}", room) }
+    :braced(name) => if unset is :kept { add(edit value, "$\{{name}\}", room) }
+    :open_default(_) | :close_default => {}
+  }
 }
 
 // Makes the value none if it would have more than `room` bytes.
 fn add(edit value: Text?, part: Str, room: Size) {
   edit text = value else return
   if text.size + part.size <= room { text.add(part) } else { value = none }
-}
-
-fn if_unset(name: Str, as_written: Str, references: References) -> Text fails Reason {
-  match references.unset {
-    :empty => ""
-    :kept => as_written
-    :refused => fail :unset_reference(name)
-  }
-}
-
-fn beats_default(value: Str, defaults: Defaults) -> Bool {
-  not (value.is_empty() and defaults is :if_unset_or_empty)
 }
