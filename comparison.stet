@@ -108,7 +108,7 @@ pub fn compare(
 
   var disagreements = List<Disagreement>(), unreadable_lines = List<Int>()
   sources = text.split('\n').list()
-  prove have_lines(readings, sources.size)
+  file = SharedFile { sources, readings, dialects, variables }
   for index, first in readings[0].lines {
     invariant every done: Int {
       disagreements.any(each => each.line == done)
@@ -122,11 +122,7 @@ pub fn compare(
     line = index + 1
     source = sources[index]
     if not readings.all(reading => has_same_effect(reading.lines[index], first)) {
-      disagreements.push(Disagreement {
-        line,
-        source,
-        rivals: rivals_at(index, sources, readings, dialects, variables),
-      })
+      disagreements.push(Disagreement { line, source, rivals: file.rivals_at(index) })
     } else if first is :refused(_) {
       unreadable_lines.push(line)
     }
@@ -252,33 +248,27 @@ fn has_same_effect(a: Meaning, b: Meaning) -> Bool {
   }
 }
 
-fn rivals_at(
-  index: Size,
-  sources: [Str],
-  readings: [Reading],
-  dialects: [Dialect],
-  variables: Variables,
-) -> List<Rival> {
-  proved require index < sources.size and have_lines(readings, sources.size)
+fn SharedFile.rivals_at(self, index: Size) -> List<Rival> {
+  proved require index < @sources.size
 
-  claim every rival in result { is_spelled_right(rival, dialects) }
-  claim every rival in result { is_well_placed(rival, index, readings) }
-  claim lists_every_reader(result, index, readings)
+  claim every rival in result { is_spelled_right(rival, @dialects) }
+  claim every rival in result { is_well_placed(rival, index, @readings) }
+  claim lists_every_reader(result, index, @readings)
 
   var rivals = List<Rival>()
-  for reading in readings {
+  for reading in @readings {
     meaning = reading.lines[index]
     if edit rivals.first_where(rival => rival.meaning == meaning) is some(rival) {
       rival.dialects.push(reading.dialect.name)
     } else {
-      end = end_of_rival(index, meaning, sources.size, readings)
-      spelling = spelling_in_place(index, end, meaning, sources, readings, dialects, variables)
+      end = @end_of_rival(index, meaning)
+      spelling = @spelling_in_place(index, end, meaning)
       rivals.push(Rival {
         dialects: [reading.dialect.name],
         meaning,
         spelling,
         line_count: end - index,
-        statement: sources[index..end].join("\n"),
+        statement: @sources[index..end].join("\n"),
       })
     }
   }

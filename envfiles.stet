@@ -6,7 +6,7 @@ pub module
 must not panic
 must terminate
 
-part reading, spelling, layout, comparison, mending, rewriting, place, judging, report
+part reading, spelling, layout, comparison, mending, safety, rewriting, place, judging, report
 
 import system
 import ./dialects { Mark, Quote }
@@ -14,7 +14,6 @@ import ./internal/doubts { Doubts, reach_of, reaches }
 import ./internal/expansion { Scope, UnsetNames, expand, first_unset_name }
 import ./internal/pieces { Piece }
 import ./internal/reasons
-import ./internal/shields { find_shields }
 import ./internal/syntax
 import ./internal/visible { visible }
 

@@ -27,7 +27,7 @@ pub type Reading {
   values: Map<Text, Text?>,
   open_quotes: List<syntax.OpenQuote>,
   trimmings: syntax.Trimmings,
-  shields: Map<Text, Int>,
+  shields: Shields,
 }
   claim holds_just(@values, @lines)
 
