@@ -1,8 +1,8 @@
 // Compares files of about a megabyte, in shapes that a careless parser would take hours over.
 
 import envfiles { Dialect }
-import envfiles/dialects { Quote, Style }
 import envfiles/presets { docker, python_dotenv, shell }
+import ../tests/samples { lenient, numbered }
 
 fn check(title: Str, text: Str, dialects: [Dialect], disagreements: Int, portable: Int) {
   start = Clock.monotonic()
@@ -12,8 +12,6 @@ fn check(title: Str, text: Str, dialects: [Dialect], disagreements: Int, portabl
   found = (comparison.disagreements.size, comparison.portable.size)
   if found != (disagreements, portable) { panic("{title}: got {found}") }
 }
-
-fn numbered(value: Str) -> Text { List.filled_by(50_000, i => "NAME_{i}={value}\n").join("") }
 
 fn main() {
   all = [shell, docker, python_dotenv]
@@ -36,13 +34,6 @@ fn main() {
   check("CR LF that the shell would keep", windows, all, 50_000, 0)
 
   // Each mark opens a quote, which every later mark fails to close.
-  quote = Quote { mark: :double, style: Style { escapes_anything: true }, is_multiline: true }
-  joining = Dialect {
-    name: "joining",
-    quotes: [quote],
-    after_quote: :joined,
-    unclosed_quote: :literal,
-  }
-
+  joining = Dialect { ..lenient, name: "joining", after_quote: :joined }
   check("open quotes", numbered(`\"\"\"\"\"`), [joining, docker], 0, 50_000)
 }

@@ -2,8 +2,8 @@
 // would take hours.
 
 import envfiles { Dialect }
-import envfiles/dialects { Quote, Style }
 import envfiles/presets { docker, python_dotenv, shell }
+import ../tests/samples { lenient, numbered }
 
 fn check(title: Str, text: Str, source: Dialect, targets: [Dialect], changes: Int, obstacles: Int) {
   start = Clock.monotonic()
@@ -17,8 +17,6 @@ fn check(title: Str, text: Str, source: Dialect, targets: [Dialect], changes: In
 
   if found != (changes, obstacles) { panic("{title}: got {found}") }
 }
-
-fn numbered(value: Str) -> Text { List.filled_by(50_000, i => "NAME_{i}={value}\n").join("") }
 
 fn main() {
   all = [shell, docker, python_dotenv]
@@ -56,7 +54,5 @@ fn main() {
   check("a chain", "N0=${long}\n{chain}A=$\{Z:-$N50000\}\n", shell, both, 0, 1)
 
   // Each later mark could close the first line's quote, but doesn't.
-  quote = Quote { mark: :double, style: Style { escapes_anything: true }, is_multiline: true }
-  lenient = Dialect { name: "lenient", quotes: [quote], unclosed_quote: :literal }
   check("an open quote", "A=\"{long}\n{numbered(`\"`)}\r\n", plain, [lenient], 1, 0)
 }

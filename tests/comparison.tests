@@ -1,8 +1,8 @@
-import envfiles { Disagreement, Meaning, Rival, Setting, compare }
+import envfiles { Disagreement, Rival, Setting, compare }
 import envfiles/presets { docker, python_dotenv, shell }
-import ./helpers { Lines, Readers, dialects_of, file, file_of, spellings, variables }
-
-fn sets(name: Str, value: Str) -> Meaning { :sets(Setting { name, value }) }
+import ./helpers {
+  Lines, Readers, dialects_of, file, file_of, sets, spellings, unended_file, variables,
+}
 
 fn names(settings: [Setting]) -> Text { settings.map(setting => setting.name).join(" ") }
 
@@ -51,7 +51,7 @@ test "an empty value isn't the same as none" {
 }
 
 test "a difference spreads through a reference, even from a line that's overridden" {
-  comparison = compare([`A=a\b`, `B=${A}`, "A=c"].join("\n"), [shell, python_dotenv])
+  comparison = compare(unended_file([`A=a\b`, `B=${A}`, "A=c"]), [shell, python_dotenv])
   expect names(comparison.portable) == "A"
   expect comparison.disagreements.map(each => each.line) == [1, 2]
 }

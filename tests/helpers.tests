@@ -1,11 +1,39 @@
-import envfiles { Change, ChangeKind, Dialect, Obstacle, Variables, compare, rewrite }
+import envfiles {
+  Change, ChangeKind, Dialect, Meaning, Obstacle, Setting, Variables, compare, rewrite,
+}
 import envfiles/presets
 
 // A damaged copy of a test's input can double a value on every line.
 pub const test_limit = 1_000_000
 
 // Ends each line in a line feed.
-pub fn file(lines: [Str]) -> Text { lines.map(line => "{line}\n").join("") }
+pub fn file<Line: Shown>(lines: [Line]) -> Text { lines.map(line => "{line}\n").join("") }
+
+// The same, but the last line has no line feed.
+pub fn unended_file<Line: Shown>(lines: [Line]) -> Text { file(lines).trim_suffix("\n") }
+
+// Returns every list of `size` choices, such as each file of three of these lines.
+pub fn sequences<T: Copy>(choices: [T], size: Size) -> List<List<T>> {
+  var lists: List<List<T>> = [[]]
+  for _ in 0..size {
+    lists = lists.flat_map(list => choices.map(choice => list + [choice]))
+  }
+
+  lists
+}
+
+// The same, with all the shorter lists too.
+pub fn sequences_up_to<T: Copy>(choices: [T], max_size: Size) -> List<List<T>> {
+  var lists = List<List<T>>()
+  for size in 0..=max_size { lists.append(sequences(choices, size)) }
+  lists
+}
+
+// A test that loops over these would pass even if there were none.
+expect sequences([1, 2], 2) == [[1, 1], [1, 2], [2, 1], [2, 2]]
+expect sequences_up_to([1], 2) == [[], [1], [1, 1]]
+
+pub fn sets(name: Str, value: Str) -> Meaning { :sets(Setting { name, value }) }
 
 // Reads a file, and returns its settings in the form "A=<1> B=<2>".
 pub fn shown(text: Str, dialect: Dialect, variables: Variables = Map()) -> Text {
@@ -113,13 +141,13 @@ pub table Wrapper | text: Str {
   double          | `"`
 }
 
+pub fn Wrapper.around(self, value: Str) -> Text { "{@text}{value}{@text}" }
+
 pub type Value = List<Fragment> where it.size <= 3
 pub type Lines = List<(Start, Wrapper, Value)> where it.size <= 6
 
 pub fn file_of(lines: Lines) -> Text {
-  lines
-    .map(((start, wrapper, value)) => "{start.text}{wrapper.text}{joined(value)}{wrapper.text}\n")
-    .join("")
+  file(lines.map(((start, wrapper, value)) => start.text + wrapper.around(joined(value))))
 }
 
 // Ends line i in CR LF if bit i of `pattern` is set, and repeats that every eight lines.

@@ -2,7 +2,9 @@
 
 import envfiles { Change, Dialect, compare }
 import envfiles/presets { docker, python_dotenv, shell }
-import ./helpers { Fragment, Wrapper, kinds, outcome, rewritten, spellings, variables }
+import ./helpers {
+  Fragment, Wrapper, joined, kinds, outcome, rewritten, sequences, spellings, variables,
+}
 
 fn for_docker(text: Str) -> Text? { rewritten(text, python_dotenv, [docker]) }
 
@@ -164,21 +166,19 @@ test "CR LF costs no short value its rewrite or spelling, and changes only their
   dialects = [python_dotenv] + targets
   comment = each("", " # c")
   for wrapper in Wrapper.all {
-    for first in Fragment.all {
-      for second in Fragment.all {
-        line = "export A = {wrapper.text}{first.text}{second.text}.{wrapper.text}{comment}"
-        if outcome("{line}\n", python_dotenv, targets) is some((plain, [change]))
-            and change.old_text == "{line}\n" {
-          (text, changes) = outcome("{line}\r\n", python_dotenv, targets) else panic("it's lost")
-          expect changes[0].kind == change.kind
-          expect text == plain or text == plain.replace("\n", "\r\n")
-        }
+    for fragments in sequences(Fragment.all, 2) {
+      line = "export A = {wrapper.around(joined(fragments) + ".")}{comment}"
+      if outcome("{line}\n", python_dotenv, targets) is some((plain, [change]))
+          and change.old_text == "{line}\n" {
+        (text, changes) = outcome("{line}\r\n", python_dotenv, targets) else panic("it's lost")
+        expect changes[0].kind == change.kind
+        expect text == plain or text == plain.replace("\n", "\r\n")
+      }
 
-        if offered("{line}\n", dialects) is some((plain, shown)) {
-          (spelling, lines) = offered("{line}\r\n", dialects) else panic("it's lost")
-          expect lines == shown
-          expect spelling == plain or spelling == plain.replace("\n", "\r\n")
-        }
+      if offered("{line}\n", dialects) is some((plain, shown)) {
+        (spelling, lines) = offered("{line}\r\n", dialects) else panic("it's lost")
+        expect lines == shown
+        expect spelling == plain or spelling == plain.replace("\n", "\r\n")
       }
     }
   }

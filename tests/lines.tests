@@ -1,7 +1,7 @@
-import envfiles { Dialect, Problem, Setting }
+import envfiles { Dialect, Problem }
 import envfiles/dialects
 import envfiles/presets { docker, python_dotenv }
-import ./helpers { shown, variables }
+import ./helpers { sets, shown, variables }
 
 const plain = Dialect { name: "plain" }
 const trimming = Dialect { ..plain, spaces: :trimmed }
@@ -129,6 +129,6 @@ test "any word is a name, whatever else the dialect says" (other: Dialect) {
   dialect = Dialect { ..other, names: :words, max_line_size: none, reserved_names: [] }
   for c in ("!\"#$%&'()*+,-./:;<>?@[\\]^_`\{|\}~").chars {
     name = "a{c}b"
-    expect envfiles.examine("{name}=", dialect).lines == [:sets(Setting { name, value: "" })]
+    expect envfiles.examine("{name}=", dialect).lines == [sets(name, "")]
   }
 }

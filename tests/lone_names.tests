@@ -1,9 +1,9 @@
 // Lines that have a name and no =.
 
-import envfiles { Dialect, Problem, Setting, examine }
+import envfiles { Dialect, Problem, examine }
 import envfiles/dialects { LoneName, Names, Quote, Spaces, TrailingComments }
 import envfiles/presets { docker, python_dotenv, shell }
-import ./helpers { file, kinds, outcome, rewritten, shown, variables }
+import ./helpers { file, kinds, outcome, rewritten, sequences, sets, shown, variables }
 
 const launcher = Dialect { name: "launcher", lone_name: :inherits, trailing_comments: :after_space }
 
@@ -76,7 +76,7 @@ fn check_overrides(lines: [Str], source: Dialect, targets: [Dialect], value: Str
     kind = changes.first_where(change => change.line == index + 1)?.kind
     follows = targets.all(
       target => examine(text, target, variables([("A", "other")])).lines[index]
-        == :sets(Setting { name: "A", value: "other" })
+        == sets("A", "other")
     )
     expect if follows { kind is none | some(:respelled) } else { kind == :flattened(["A"]) }
   }
@@ -94,13 +94,7 @@ test "a lone name follows the environment after a rewrite, or else is reported a
 
   value = each("x", "", `${A}`)
   lines = ["A", "export A", "A=x", "A=", `A=${A}`, `A=${A:-x}`, `A=${U}`, "B=x", `B=${A}`]
-  for first in lines {
-    for second in lines {
-      for third in lines {
-        check_overrides([first, second, third], source, targets, value)
-      }
-    }
-  }
+  for chosen in sequences(lines, 3) { check_overrides(chosen, source, targets, value) }
 }
 
 test "any assignment above counts, and the lone name doesn't rest on what that did" {

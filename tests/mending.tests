@@ -1,9 +1,9 @@
-import envfiles { Dialect, Disagreement, Meaning, Reading, Rival, Variables, compare, examine }
+import envfiles { Dialect, Meaning, Reading, Rival, compare, examine }
 import envfiles/dialects { References }
 import envfiles/presets { docker, python_dotenv, shell }
 import ./helpers {
-  Lines, Readers, check_line_ends, dialects_of, file, file_of, test_limit, variables,
-  with_line_ends,
+  Lines, Readers, check_line_ends, dialects_of, file, file_of, sequences, test_limit, unended_file,
+  variables, with_line_ends,
 }
 
 // A shell that runs with "set -u".
@@ -237,11 +237,7 @@ test "every suggestion works in each short file of lines that open and close val
     "A",
     "",
   ]
-  for first in lines {
-    for second in lines {
-      for third in lines { check_spellings("{first}\n{second}\n{third}", dialects) }
-    }
-  }
+  for chosen in sequences(lines, 3) { check_spellings(unended_file(chosen), dialects) }
 }
 
 test "every suggestion works in each short file that has a reader's own names" {
@@ -263,11 +259,7 @@ test "every suggestion works in each short file that has a reader's own names" {
     `C=${B:-$S}`,
     `C=${S}`,
   ]
-  for first in lines {
-    for second in lines {
-      for third in lines { check_spellings("{first}\n{second}\n{third}", dialects) }
-    }
-  }
+  for chosen in sequences(lines, 3) { check_spellings(unended_file(chosen), dialects) }
 }
 
 test "a spelling isn't put over another line, once an earlier one has moved it" {
@@ -295,10 +287,7 @@ test "equal lines each get their own spelling, if they're mended from the last u
 test "a spelling only ever replaces the lines that it was made for" {
   dialects = [python_dotenv, shell]
   statements = [`A="1\n2"`, "A=x\\\ny", "A=x\\\nz\\\ny", "B=a b", "KEEP=me", ""]
-  var files: List<Text> = [""]
-  for _ in 0..2 {
-    files = files.flat_map(file => statements.map(statement => "{file}{statement}\n"))
-  }
+  files = sequences(statements, 2).map(chosen => file(chosen))
 
   // Each spelling is tried on its own file, and on every other.
   for compared in files {
@@ -307,7 +296,7 @@ test "a spelling only ever replaces the lines that it was made for" {
         spelling = rival.spelling else continue
         start = disagreement.line - 1
         end = start + rival.line_count
-        statement = compared.split('\n').list()[start..end].map(line => "{line}\n").join("")
+        statement = file(compared.split('\n').list()[start..end])
         for text in files {
           before = text.split_inclusive('\n').list().first_items(start).join("")
           expected: Text? = if before.count("\n") == start

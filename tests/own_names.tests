@@ -1,9 +1,10 @@
 import envfiles { Dialect, Meaning, Problem, Setting, compare, examine, spell }
 import envfiles/dialects { LoneName, References }
 import envfiles/presets { docker, python_dotenv, shell }
-import ./helpers { Lines, Readers, dialects_of, file_of, shown, test_limit, variables }
-
-fn sets(name: Str, value: Str) -> Meaning { :sets(Setting { name, value }) }
+import ./helpers {
+  Lines, Readers, dialects_of, file, file_of, sequences, sets, shown, test_limit, unended_file,
+  variables,
+}
 
 // Says whether a line is refused because this name is the reader's own.
 fn blames(meaning: Meaning, name: Str) -> Bool {
@@ -98,7 +99,7 @@ test "a listed name with no = inherits the caller's variable, like any other" {
 
 test "reserving one name doesn't change how another is spelled" {
   expect spell("B", `'"`, [Dialect { ..python_dotenv, reserved_names: ["A"] }, shell])
-    == `B="'\""` + "\n"
+    == file([`B="'\""`])
 }
 
 test "a line gets a value just when it doesn't depend on what the reader holds itself" {
@@ -108,18 +109,16 @@ test "a line gets a value just when it doesn't depend on what the reader holds i
   given = each(variables([]), variables([("R", "r")]), variables([("S", "")]))
   values = ["", "1", `${A}`, `${R}`, `${S}`, `${R:-d}`, `${S:-d}`, `${A:-$R}`, `${A:-$S}`, `${s}`]
   lines = values.flat_map(value => ["A", "S"].map(name => "{name}={value}"))
-  for first in lines {
-    for second in lines {
-      text = "{first}\n{second}"
-      outcomes = ["one", "two"].map(
-        own => examine(text, base, variables([("R", own), ("S", given.get("S") else own)])).lines
-      )
-      reading = examine(text, dialect, given)
-      expect reading.is_usable() == (outcomes[0] == outcomes[1])
-      for index, meaning in reading.lines {
-        is_known = outcomes[0][index] == outcomes[1][index]
-        expect if is_known { meaning == outcomes[0][index] } else { meaning is :refused(_) }
-      }
+  for chosen in sequences(lines, 2) {
+    text = unended_file(chosen)
+    outcomes = ["one", "two"].map(
+      own => examine(text, base, variables([("R", own), ("S", given.get("S") else own)])).lines
+    )
+    reading = examine(text, dialect, given)
+    expect reading.is_usable() == (outcomes[0] == outcomes[1])
+    for index, meaning in reading.lines {
+      is_known = outcomes[0][index] == outcomes[1][index]
+      expect if is_known { meaning == outcomes[0][index] } else { meaning is :refused(_) }
     }
   }
 }

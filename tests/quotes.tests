@@ -1,6 +1,6 @@
 import envfiles { Dialect, Problem }
 import envfiles/dialects { Escape, Quote, Style }
-import ./helpers { shown }
+import ./helpers { shown, unended_file }
 
 const escaping = Style {
   escapes: [
@@ -70,7 +70,7 @@ test "a reader that takes no mark after a backslash as closing, unless it's the 
 
   wary = Dialect { ..quoting, quotes: [quote] }
   expect shown(`A="C:\dir\"`, wary) == `A=<C:\dir\>`
-  expect shown(`A="a\\"` + "\nB=\"", wary) == "A=<a\\\"\nB=>"
+  expect shown(unended_file([`A="a\\"`, `B="`]), wary) == "A=<a\\\"\nB=>"
 }
 
 test "backslashes in an unquoted value" {

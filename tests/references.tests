@@ -1,7 +1,9 @@
 import envfiles { Dialect, Problem, Setting, TooLarge }
 import envfiles/dialects { Quote, References, Style }
 import envfiles/presets { docker, python_dotenv, shell }
-import ./helpers { Lines, file, file_of, shown, test_limit, variables }
+import ./helpers {
+  Lines, file, file_of, sequences_up_to, sets, shown, test_limit, unended_file, variables,
+}
 
 fn expanding(references: References) -> Dialect {
   Dialect {
@@ -19,14 +21,13 @@ fn value_of(source: Str, references: References) -> Text {
 }
 
 test "a reference sees the latest earlier line, then the variables, and no later line" {
-  text = [`A=${B}`, "B=1", `C=${B}`, `B=${B}2`, `D=${B}${E}`, "E=3"]
+  text = unended_file([`A=${B}`, "B=1", `C=${B}`, `B=${B}2`, `D=${B}${E}`, "E=3"])
   given = variables([("B", "given")])
-  expect shown(text.join("\n"), expanding(References {}), given)
-    == "A=<given> B=<12> C=<1> D=<12> E=<3>"
+  expect shown(text, expanding(References {}), given) == "A=<given> B=<12> C=<1> D=<12> E=<3>"
 }
 
 test "what a reference brings in isn't expanded again" {
-  text = [`A='${X}'`, `B=${A}`].join("\n")
+  text = unended_file([`A='${X}'`, `B=${A}`])
   expect shown(text, expanding(References {}), variables([("X", "x")])) == `A=<${X}> B=<${X}>`
 }
 
@@ -70,11 +71,11 @@ test "only a shell has references inside a default" {
 
 test "a cleared name is empty, even if it's a variable" {
   clearing = Dialect { ..expanding(References {}), lone_name: :clears }
-  expect shown("X\n" + `A=${X}`, clearing, variables([("X", "x")])) == "A=<>"
+  expect shown(unended_file(["X", `A=${X}`]), clearing, variables([("X", "x")])) == "A=<>"
 }
 
 test "a limit stops a value that doubles on every line" {
-  text = "A=ab\n" + (`A=${A}${A}` + "\n").repeat(100)
+  text = "A=ab\n" + file([`A=${A}${A}`]).repeat(100)
   dialect = expanding(References {})
   expect envfiles.read(text, dialect, max_total_size: 14) fails TooLarge { line: 4 }
   expect envfiles.read(text, dialect, max_total_size: 13) fails TooLarge { line: 3 }
@@ -167,12 +168,7 @@ test "every short file that sets, copies and clears names agrees with a plain mo
     choices.append([:set(name), :clear(name), :copy_of(name, :a)])
   }
 
-  var files: List<List<Step>> = [[]]
-  for _ in 0..4 {
-    files = [[]] + files.flat_map(file => choices.map(step => file + [step]))
-  }
-
-  for steps in files {
+  for steps in sequences_up_to(choices, 4) {
     var text = "", order = List<Name>()
     for index, step in steps {
       match step {
@@ -203,13 +199,11 @@ data Sample { text: Text, hidden: List<Text> = [] }
 
 // Writes a file in which each line that can't be read gives its names this value.
 fn with_outcome(samples: [Sample], value: Str) -> Text {
-  samples
-    .flat_map(sample => if sample.hidden.is_empty() {
-      ["{sample.text}\n"]
-    } else {
-      sample.hidden.map(name => "{name}={value}\n")
-    })
-    .join("")
+  file(samples.flat_map(sample => if sample.hidden.is_empty() {
+    [sample.text]
+  } else {
+    sample.hidden.map(name => "{name}={value}")
+  }))
 }
 
 test "a line gets a value just when it doesn't depend on what an unreadable line did" {
@@ -231,13 +225,8 @@ test "a line gets a value just when it doesn't depend on what an unreadable line
     choices.push(Sample { text: ". ./other", hidden: ["a", "b"] })
   }
 
-  var files: List<List<Sample>> = [[]]
-  for _ in 0..4 {
-    files = [[]] + files.flat_map(file => choices.map(sample => file + [sample]))
-  }
-
   given = variables([("b", "given")])
-  for samples in files {
+  for samples in sequences_up_to(choices, 4) {
     last = samples.last() else continue
     if not last.hidden.is_empty() { continue }
     outcomes = ["one", "two"].map(value => {
@@ -245,7 +234,7 @@ test "a line gets a value just when it doesn't depend on what an unreadable line
       lines[lines.size - 2]
     })
 
-    text = samples.map(sample => sample.text).join("\n")
+    text = unended_file(samples.map(sample => sample.text))
     meaning = envfiles.examine(text, dialect, given).lines[samples.size - 1]
     expect if outcomes[0] == outcomes[1] { meaning == outcomes[0] } else { meaning is :refused(_) }
   }
@@ -309,7 +298,7 @@ test "a bad assignment leaves in doubt just the names that its parts may set" (
       == if in_doubt.has(name) {
         :refused(:unknown_reference("{name.name}_1"))
       } else {
-        :sets(Setting { name: "SEEN", value: "old" })
+        sets("SEEN", "old")
       }
   }
 }

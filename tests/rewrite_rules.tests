@@ -1,11 +1,13 @@
 // Checks rewrites of many files against the rules, by reading each text again from its top.
 
 import envfiles { Change, Dialect, Meaning, Obstacle, Variables, compare, examine, rewrite, spell }
-import envfiles/dialects { Quote, References, Style }
+import envfiles/dialects { References }
 import envfiles/presets { docker, python_dotenv, shell }
 import ./helpers {
-  Lines, Reader, Readers, check_line_ends, dialects_of, file_of, variables, with_line_ends,
+  Lines, Reader, Readers, check_line_ends, dialects_of, file, file_of, sequences, unended_file,
+  variables, with_line_ends,
 }
+import ./samples { lenient }
 
 data Job { source: Dialect, targets: List<Dialect>, given: Variables }
 
@@ -172,11 +174,10 @@ test "a rewrite keeps its rules, in any dialects" (
 
 test "a rewrite keeps its rules in each short file of awkward lines" {
   set_time_limit(120s)
-  quote = Quote { mark: :double, style: Style { escapes_anything: true }, is_multiline: true }
-  lenient = Dialect {
+  lenient_shell = Dialect {
     ..shell,
     name: "lenient",
-    quotes: [quote],
+    quotes: lenient.quotes,
     unclosed_quote: :literal,
     references: References { unset: :refused },
   }
@@ -186,7 +187,7 @@ test "a rewrite keeps its rules in each short file of awkward lines" {
     0 => [shell, python_dotenv]
     1 => [docker]
     2 => [python_dotenv]
-    else => [lenient]
+    else => [lenient_shell]
   }
 
   job = Job { source, targets, given: variables([("A", "given")]) }
@@ -202,11 +203,7 @@ test "a rewrite keeps its rules in each short file of awkward lines" {
     "\u{feff}# \"a\" #memo.",
     "\r",
   ]
-  for first in lines {
-    for second in lines {
-      for third in lines { job.check("{first}\n{second}\n{third}") }
-    }
-  }
+  for chosen in sequences(lines, 3) { job.check(unended_file(chosen)) }
 }
 
 test "a rewrite keeps its rules in each short file, however its lines end" {
@@ -220,12 +217,10 @@ test "a rewrite keeps its rules in each short file, however its lines end" {
 
   job = Job { source: each(shell, docker, python_dotenv), targets, given: variables([("A", "x")]) }
   lines = [`A="1"`, "export B=2 #memo.", `C="${A}"`, "export B='a\nb'", "export A", "A", ""]
-  for first in lines {
-    for second in lines {
-      for line_ends in 0..16 {
-        for last in ["", "\n"] {
-          job.check(with_line_ends("{first}\n{second}{last}", u8(line_ends)))
-        }
+  for chosen in sequences(lines, 2) {
+    for line_ends in 0..16 {
+      for text in [unended_file(chosen), file(chosen)] {
+        job.check(with_line_ends(text, u8(line_ends)))
       }
     }
   }

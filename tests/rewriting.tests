@@ -1,7 +1,7 @@
 import envfiles { Change, Dialect, Obstacle, TooLarge, Variables, compare, rewrite }
-import envfiles/dialects { Quote, Style }
 import envfiles/presets { docker, python_dotenv, shell }
 import ./helpers { file, kinds, obstacles, outcome, rewritten, test_limit, variables }
+import ./samples { lenient }
 
 const all_three: List<Dialect> = [shell, docker, python_dotenv]
 
@@ -96,8 +96,6 @@ test "a statement that leaves a quote open stays, and nothing below may close it
     == [Obstacle { line: 2, name: none, reason: :no_safe_form }]
 
   // For this target, a mark that's escaped closes nothing.
-  quote = Quote { mark: :double, style: Style { escapes_anything: true }, is_multiline: true }
-  lenient = Dialect { name: "lenient", quotes: [quote], unclosed_quote: :literal }
   expect rewritten(file([`A="x`, `B=5\"`, "\r"]), docker, [lenient]) == file([`A="x`, `B=5\"`, ""])
 }
 

@@ -1,16 +1,16 @@
-import envfiles { Dialect, Setting, spell }
+import envfiles { Dialect, spell }
 import envfiles/dialects { Quote, References, Style }
 import envfiles/presets { docker, python_dotenv, shell }
-import ./helpers { Fragment, Readers, dialects_of, joined, variables }
+import ./helpers { Fragment, Readers, dialects_of, file, joined, sequences_up_to, sets, variables }
 
 test "the plainest spelling comes first" {
   expect spell("A", "", [shell, docker, python_dotenv]) == "A=\n"
   expect spell("A", "a#b/c=d", [shell, docker, python_dotenv]) == "A=a#b/c=d\n"
   expect spell("A", "a $b", [shell, python_dotenv]) == "A='a $b'\n"
   expect spell("A", "it's", [shell, python_dotenv]) == "A=\"it's\"\n"
-  expect spell("A", `it's "x"`, [shell, python_dotenv]) == `A="it's \"x\""` + "\n"
+  expect spell("A", `it's "x"`, [shell, python_dotenv]) == file([`A="it's \"x\""`])
   expect spell("A", "a\nb", [shell, python_dotenv]) == "A='a\nb'\n"
-  expect spell("A", "a\rb", [python_dotenv]) == `A="a\rb"` + "\n"
+  expect spell("A", "a\rb", [python_dotenv]) == file([`A="a\rb"`])
 }
 
 test "some values have no common spelling" {
@@ -37,7 +37,7 @@ test "doubled dollars and joined quotes" {
     references: References { doubles_dollar: true },
   }
 
-  expect spell("A", `${B}`, [doubling]) == `A=$${B}` + "\n"
+  expect spell("A", `${B}`, [doubling]) == file([`A=$${B}`])
 
   joining = Dialect {
     name: "joining",
@@ -45,7 +45,7 @@ test "doubled dollars and joined quotes" {
     after_quote: :joined,
   }
 
-  expect spell("A", `'"`, [joining]) == `A=''"'"'"'` + "\n"
+  expect spell("A", `'"`, [joining]) == file([`A=''"'"'"'`])
 }
 
 test "a shell can spell anything but a NUL" (fragments: List<Fragment>, more: Text) {
@@ -62,7 +62,7 @@ test "a spelling reads back, whatever comes after it" (
   line = spell("A", joined(value), dialects) else return
   for dialect in dialects {
     reading = envfiles.examine(line + joined(after), dialect, variables([("A", "a"), ("B", "b")]))
-    expect reading.lines[0] == :sets(Setting { name: "A", value: joined(value) })
+    expect reading.lines[0] == sets("A", joined(value))
     expect reading.lines[line.count("\n")] is not :continues(_)
   }
 }
@@ -76,10 +76,7 @@ test "a spelling is found wherever a short one exists" {
     else => [shell, docker, python_dotenv]
   }
 
-  var sources: List<Text> = [""]
-  for _ in 0..4 {
-    sources = [""] + sources.flat_map(source => "n #'\"\\$".char_list().map(c => "{source}{c}"))
-  }
+  sources = sequences_up_to("n #'\"\\$".char_list(), 4).map(chars => Text.from_chars(chars))
 
   // The variable shows up any reference, and the next line any quote that's left open.
   given = variables([("n", "?"), ("nn", "?"), ("nnn", "?")])

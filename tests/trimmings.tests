@@ -1,8 +1,8 @@
 import envfiles { Dialect, compare, examine }
 import envfiles/presets { docker, python_dotenv, shell }
 import ./helpers {
-  Fragment, Readers, Value, Wrapper, dialects_of, file, joined, kinds, rewritten, spellings,
-  variables,
+  Fragment, Readers, Value, Wrapper, dialects_of, file, joined, kinds, rewritten, sequences,
+  spellings, unended_file, variables,
 }
 
 test "a spelling keeps the export and the comment" {
@@ -39,7 +39,7 @@ test "a comment has to be one for all of the rival's dialects" {
 
   // Both give A the value #1, but one gets it from E, and takes more of the line for a comment.
   eager = Dialect { ..shell, trailing_comments: :anywhere }
-  text = ["E=", `E="${E:-#1}"`, `A=${E}#1 #2`].join("\n")
+  text = unended_file(["E=", `E="${E:-#1}"`, `A=${E}#1 #2`])
   literal = Dialect { ..python_dotenv, unquoted: docker.unquoted }
   comparison = compare(text, each([eager, python_dotenv, literal], [python_dotenv, eager, literal]))
   expect comparison.disagreements[1].rivals[0].spelling == "A='#1' #2\n"
@@ -66,7 +66,7 @@ test "a name that only looks like an export isn't one" {
 }
 
 test "braces are quoted after an export, where bash would expand them" {
-  expect spellings(`export A={a,b}`, [python_dotenv, shell])[0] == `export A='{a,b}'` + "\n"
+  expect spellings(`export A={a,b}`, [python_dotenv, shell])[0] == file([`export A='{a,b}'`])
 }
 
 test "there's no spelling if there's no safe place for the comment or the export" {
@@ -131,7 +131,7 @@ test "no spelling loses a comment or an export" (
 ) {
   // A } could close a default in the value, and hide the note there.
   note = "#memo{joined(words.filter(word => word is not :line_feed | :close))}."
-  source = "{wrapper.text}{joined(value)}{wrapper.text}"
+  source = wrapper.around(joined(value))
   prefix = if is_exported { "export " } else { "" }
   for end in ["\n", "\r\n"] {
     check_nothing_lost(prefix, source, note, end, dialects_of(readers))
@@ -148,11 +148,14 @@ test "no spelling of a short value loses a comment or an export, for the presets
   prefix = each("", " export \t")
   end = each("\n", "\r\n")
   for wrapper in Wrapper.all {
-    for first in Fragment.all {
-      for second in Fragment.all {
-        source = "{wrapper.text}{first.text}{second.text}{wrapper.text}"
-        check_nothing_lost(prefix, source, `#memo: it's "$5" `, end, dialects)
-      }
+    for fragments in sequences(Fragment.all, 2) {
+      check_nothing_lost(
+        prefix,
+        wrapper.around(joined(fragments)),
+        `#memo: it's "$5" `,
+        end,
+        dialects,
+      )
     }
   }
 }

@@ -3,7 +3,7 @@
 import envfiles { Dialect, Obstacle }
 import envfiles/dialects { Style }
 import envfiles/presets { docker, python_dotenv, shell }
-import ./helpers { file, kinds, obstacles, outcome, rewritten, variables }
+import ./helpers { file, kinds, obstacles, outcome, rewritten, sequences, variables }
 
 test "a value isn't flattened by way of an earlier line's unset name" {
   text = file(["DATA=$HOME/data", `LOG=${LOG_DIR:-$DATA/log}`])
@@ -153,7 +153,7 @@ fn check_against_model(steps: [Step]) {
     }
   }
 
-  text = steps.map(step => "{step.text()}\n").join("")
+  text = file(steps.map(step => step.text()))
   found = obstacles(text, source, [target], variables([("given", "g")]))
     .filter_map(obstacle => if obstacle.reason is :unset_name(name) {
       (obstacle.line, name)
@@ -179,16 +179,7 @@ test "so it is in each short chain of lines" {
     choices.push(:assign(:a, [:or_reference(:b, :home)], need))
   }
 
-  for first in choices {
-    for second in choices {
-      for third in choices {
-        check_against_model([
-          first,
-          second,
-          third,
-          :assign(:b, [:or_reference(:a, :b)], :flattening),
-        ])
-      }
-    }
+  for steps in sequences(choices, 3) {
+    check_against_model(steps + [:assign(:b, [:or_reference(:a, :b)], :flattening)])
   }
 }

@@ -4,7 +4,8 @@ import envfiles { Dialect, Setting, compare, examine, spell }
 import envfiles/dialects { Defaults, Escape, Forms, Quote, References, Style }
 import envfiles/presets { python_dotenv }
 import ./helpers {
-  Lines, Readers, Value, dialects_of, file, file_of, joined, rewritten, test_limit, variables,
+  Lines, Readers, Value, dialects_of, file, file_of, joined, rewritten, sequences, test_limit,
+  variables,
 }
 
 // This reader expands ${NAME}, and runs $(...).
@@ -90,18 +91,16 @@ test "listing a character refuses just the values that expose it, and changes no
       quotes: [Quote { mark: :double, style: listed }],
     }
 
-    for first in Form.all {
-      for second in Form.all {
-        text = "A={mark}{first.text}.{second.text}{mark}"
-        before = examine(text, unlisted, variables([("N", "n")])).lines[0]
-        after = examine(text, dialect, variables([("N", "n")])).lines[0]
-        if before is :refused(_) {
-          expect after is :refused(:unsupported(_))
-        } else if [first, second].any(form => form.exposed(style, references).contains("{c}")) {
-          expect after == :refused(:unsupported(c))
-        } else {
-          expect after == before
-        }
+    for forms in sequences(Form.all, 2) {
+      text = "A={mark}{forms[0].text}.{forms[1].text}{mark}"
+      before = examine(text, unlisted, variables([("N", "n")])).lines[0]
+      after = examine(text, dialect, variables([("N", "n")])).lines[0]
+      if before is :refused(_) {
+        expect after is :refused(:unsupported(_))
+      } else if forms.any(form => form.exposed(style, references).contains("{c}")) {
+        expect after == :refused(:unsupported(c))
+      } else {
+        expect after == before
       }
     }
   }
