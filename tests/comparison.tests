@@ -1,3 +1,5 @@
+// What's portable, and which lines are disagreements.
+
 import envfiles { Disagreement, Rival, Setting, compare }
 import envfiles/presets { docker, python_dotenv, shell }
 import ./helpers {

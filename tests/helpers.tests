@@ -1,10 +1,28 @@
+// What several files of tests use.
+
 import envfiles {
   Change, ChangeKind, Dialect, Meaning, Obstacle, Setting, Variables, compare, rewrite,
 }
+import envfiles/dialects { Quote, References, Style }
 import envfiles/presets
 
 // A damaged copy of a test's input can double a value on every line.
 pub const test_limit = 1_000_000
+
+pub const all_three: List<Dialect> = [presets.shell, presets.docker, presets.python_dotenv]
+
+// This reader takes all that follows the = as the value.
+pub const plain: Dialect = Dialect { name: "plain" }
+
+// The same, but it has references, which single quotes turn off.
+pub fn expanding(references: References) -> Dialect {
+  Dialect {
+    name: "expanding",
+    unquoted: Style { expands: true },
+    quotes: [Quote { mark: :single }],
+    references,
+  }
+}
 
 // Ends each line in a line feed.
 pub fn file<Line: Shown>(lines: [Line]) -> Text { lines.map(line => "{line}\n").join("") }
@@ -111,6 +129,9 @@ pub table Fragment | text: Str {
 }
 
 pub fn joined(fragments: [Fragment]) -> Text { fragments.map(fragment => fragment.text).join("") }
+
+// With so few names, generated lines often use the same one.
+pub type Name = a | b | c
 
 // A preset, a shell whose own names are among those that tests use, or a generated dialect.
 pub type Reader = shell | docker | python_dotenv | owning_shell | other(Dialect)

@@ -1,18 +1,14 @@
+// How names, spaces, comments and line ends are read, and which lines are refused.
+
 import envfiles { Dialect, Problem }
 import envfiles/dialects
 import envfiles/presets { docker, python_dotenv }
-import ./helpers { sets, shown, variables }
+import ./helpers { plain, sets, shown }
 
-const plain = Dialect { name: "plain" }
 const trimming = Dialect { ..plain, spaces: :trimmed }
 
 test "a name keeps its first place and takes its last value" {
   expect shown("B=1\nA=2\nB=3\n", plain) == "B=<3> A=<2>"
-}
-
-test "a line that clears a name doesn't give it a place, or take its place away" {
-  expect shown("A\nB=1\nA=2\n", python_dotenv) == "B=<1> A=<2>"
-  expect shown("A=1\nB=1\nA\nA=2\n", python_dotenv) == "A=<2> B=<1>"
 }
 
 test "blank lines and comments set nothing" {
@@ -61,15 +57,6 @@ test "trailing comments" {
     == "A=<a#b> B=<a> C=<#b> D=<#b>"
   expect shown(text, Dialect { ..trimming, trailing_comments: :anywhere })
     == "A=<a> B=<a> C=<> D=<>"
-}
-
-test "a name with no =" {
-  text = "A=1\nA\nB"
-  given = variables([("A", "given")])
-  expect shown(text, plain, given) fails Problem { line: 2, reason: :no_value }
-  expect shown(text, Dialect { ..plain, lone_name: :ignored }, given) == "A=<1>"
-  expect shown(text, docker, given) == "A=<given>"
-  expect shown(text, Dialect { ..plain, lone_name: :clears }, given) == ""
 }
 
 test "files that were saved on Windows" {

@@ -1,11 +1,39 @@
-// Lines that have a name and no =.
+// Lines that have a name and no =: how they're read, spelled and rewritten.
 
-import envfiles { Dialect, Problem, examine }
-import envfiles/dialects { LoneName, Names, Quote, Spaces, TrailingComments }
+import envfiles { Dialect, Obstacle, Problem, compare, examine }
+import envfiles/dialects { LoneName, Names, Quote, References, Spaces, TrailingComments }
 import envfiles/presets { docker, python_dotenv, shell }
-import ./helpers { file, kinds, outcome, rewritten, sequences, sets, shown, variables }
+import ./helpers {
+  all_three, expanding, file, kinds, obstacles, outcome, plain, rewritten, sequences, sets, shown,
+  unended_file, variables,
+}
 
 const launcher = Dialect { name: "launcher", lone_name: :inherits, trailing_comments: :after_space }
+
+test "a name with no =" {
+  text = "A=1\nA\nB"
+  given = variables([("A", "given")])
+  expect shown(text, plain, given) fails Problem { line: 2, reason: :no_value }
+  expect shown(text, Dialect { ..plain, lone_name: :ignored }, given) == "A=<1>"
+  expect shown(text, docker, given) == "A=<given>"
+  expect shown(text, Dialect { ..plain, lone_name: :clears }, given) == ""
+}
+
+test "a line that clears a name doesn't give it a place, or take its place away" {
+  expect shown("A\nB=1\nA=2\n", python_dotenv) == "B=<1> A=<2>"
+  expect shown("A=1\nB=1\nA\nA=2\n", python_dotenv) == "A=<2> B=<1>"
+}
+
+test "a cleared name is empty, even if it's a variable" {
+  clearing = Dialect { ..expanding(References {}), lone_name: :clears }
+  expect shown(unended_file(["X", `A=${X}`]), clearing, variables([("X", "x")])) == "A=<>"
+}
+
+test "a listed name with no = inherits the caller's variable, like any other" {
+  dialect = Dialect { ..shell, lone_name: :inherits }
+  expect shown("UID\nPWD=/\nPWD\nA=$PWD", dialect, variables([("UID", "7")]))
+    == "UID=<7> PWD=</> A=</>"
+}
 
 test "a lone name can have a comment where spaces are kept" {
   text = file(["PORT=80 # web", "TOKEN # from CI"])
@@ -47,8 +75,45 @@ test "a trailing comment never changes what a statement does, or why it's refuse
   }
 
   // It's only a comment in a dialect that has them.
-  plain = Dialect { ..dialect, trailing_comments: :never }
-  expect examine("A # note", plain, given).lines == [:refused(:bad_name)]
+  uncommenting = Dialect { ..dialect, trailing_comments: :never }
+  expect examine("A # note", uncommenting, given).lines == [:refused(:bad_name)]
+}
+
+test "a name that inherits its value keeps its export and its comment" {
+  inheriting = Dialect { ..python_dotenv, lone_name: :inherits }
+  comparison = compare("export X # mine", [inheriting, shell], variables([("X", "1")]))
+  expect comparison.disagreements[0].rivals[0].spelling == "export X=1 # mine\n"
+}
+
+test "a line that clears a name has no safe form" {
+  expect obstacles(file(["A=1", "A", `B=${A}`]), python_dotenv, [shell])
+    == [Obstacle { line: 2, name: "A", reason: :no_safe_form }]
+}
+
+test "a name that has been cleared is empty, and can be flattened" {
+  clearing = Dialect { ..docker, lone_name: :clears }
+  expect rewritten(file(["A", `B=${A}/x`]), python_dotenv, [clearing]) == file(["A", "B=/x"])
+}
+
+test "a lone name that inherits is a reference, whether or not it was passed" {
+  given = variables([("TOKEN", "s3cret")])
+  expect rewritten("TOKEN\n", docker, all_three, given) == "TOKEN=s3cret\n"
+  expect kinds("TOKEN\n", docker, all_three, given) == [(1, :flattened(["TOKEN"]))]
+  expect obstacles(file([each("#", "TOKEN=1"), "TOKEN"]), docker, [shell])
+    == [Obstacle { line: 2, name: "TOKEN", reason: :unset_name("TOKEN") }]
+  expect rewritten("TOKEN\n\r\n", docker, [Dialect { ..shell, lone_name: :ignored }]) == "TOKEN\n\n"
+}
+
+test "a lone name becomes a reference to itself" {
+  text = file(["MSG=50% off # sale", "TOKEN"])
+  targets = [shell, python_dotenv]
+  given = variables([("TOKEN", "s3cret")])
+  expect rewritten(text, docker, targets, given) == file(["MSG='50% off # sale'", `TOKEN=${TOKEN}`])
+  expect obstacles(text, docker, targets)
+    == [Obstacle { line: 2, name: "TOKEN", reason: :unset_name("TOKEN") }]
+
+  // Here the reference would see the earlier line, and the lone name doesn't.
+  expect rewritten("TOKEN=1\nTOKEN\n", docker, targets, given) == "TOKEN=1\nTOKEN=s3cret\n"
 }
 
 test "a lone name that overrides an assignment is flattened, even if their values are the same" {
@@ -88,7 +153,7 @@ test "a lone name follows the environment after a rewrite, or else is reported a
     0 => [shell, python_dotenv]
     1 => [docker]
     2 => [docker, python_dotenv]
-    3 => [Dialect { name: "plain" }]
+    3 => [plain]
     else => [Dialect { ..shell, max_line_size: 10 }]  // A=${A} fits, but not with its export.
   }
 

@@ -1,3 +1,5 @@
+// A spelling in its place among the file's other lines.
+
 import envfiles { Dialect, Meaning, Reading, Rival, compare, examine }
 import envfiles/dialects { References }
 import envfiles/presets { docker, python_dotenv, shell }

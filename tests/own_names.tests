@@ -1,3 +1,5 @@
+// The names that a reader reserves, or supplies values for.
+
 import envfiles { Dialect, Meaning, Problem, Setting, compare, examine, spell }
 import envfiles/dialects { LoneName, References }
 import envfiles/presets { docker, python_dotenv, shell }
@@ -89,12 +91,6 @@ test "a listed name spoils the file even for a reader that skips bad lines" {
   expect examine(each(`A=${U}`, "R", "S=1\nA=$\{S\}"), dialect).is_usable()
   text = each("R=1", `A=${R}`, `A=${S}`, `A=${U}${R}`, `A=${U}${S}`, "S=1\nS\nA=$\{S\}")
   expect not examine(text, dialect).is_usable()
-}
-
-test "a listed name with no = inherits the caller's variable, like any other" {
-  dialect = Dialect { ..shell, lone_name: :inherits }
-  expect shown("UID\nPWD=/\nPWD\nA=$PWD", dialect, variables([("UID", "7")]))
-    == "UID=<7> PWD=</> A=</>"
 }
 
 test "reserving one name doesn't change how another is spelled" {

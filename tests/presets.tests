@@ -1,3 +1,5 @@
+// What the three presets make of the same lines.
+
 import envfiles { Dialect }
 import envfiles/presets { docker, python_dotenv, shell }
 import ./helpers { variables }

@@ -1,3 +1,5 @@
+// How quotes and escapes are read.
+
 import envfiles { Dialect, Problem }
 import envfiles/dialects { Escape, Quote, Style }
 import ./helpers { shown, unended_file }

@@ -1,18 +1,9 @@
-import envfiles { Dialect, Problem, Setting, TooLarge }
-import envfiles/dialects { Quote, References, Style }
-import envfiles/presets { docker, python_dotenv, shell }
-import ./helpers {
-  Lines, file, file_of, sequences_up_to, sets, shown, test_limit, unended_file, variables,
-}
+// What references see, and what they expand to.
 
-fn expanding(references: References) -> Dialect {
-  Dialect {
-    name: "expanding",
-    unquoted: Style { expands: true },
-    quotes: [Quote { mark: :single }],
-    references,
-  }
-}
+import envfiles { Problem }
+import envfiles/dialects { References }
+import envfiles/presets { python_dotenv, shell }
+import ./helpers { Name, expanding, sequences_up_to, shown, test_limit, unended_file, variables }
 
 // Returns the value of one line, where X is "x" and EMPTY is "".
 fn value_of(source: Str, references: References) -> Text {
@@ -69,45 +60,6 @@ test "only a shell has references inside a default" {
   expect value_of(source, References { defaults: :if_unset }) == `${Z:-$X1}/x2}`
 }
 
-test "a cleared name is empty, even if it's a variable" {
-  clearing = Dialect { ..expanding(References {}), lone_name: :clears }
-  expect shown(unended_file(["X", `A=${X}`]), clearing, variables([("X", "x")])) == "A=<>"
-}
-
-test "a limit stops a value that doubles on every line" {
-  text = "A=ab\n" + file([`A=${A}${A}`]).repeat(100)
-  dialect = expanding(References {})
-  expect envfiles.read(text, dialect, max_total_size: 14) fails TooLarge { line: 4 }
-  expect envfiles.read(text, dialect, max_total_size: 13) fails TooLarge { line: 3 }
-}
-
-test "a line that's refused takes no room" {
-  expect envfiles.examine("A=~\nB=long$A\nC=1", shell, max_total_size: 1).get("C") == "1"
-}
-
-test "a variable that's inherited counts against the limit" {
-  given = variables([("X", "12345")])
-  expect envfiles.read("X\nX", docker, given, max_total_size: 10).size == 1
-  expect envfiles.read("X\nX", docker, given, max_total_size: 9) fails TooLarge { line: 2 }
-}
-
-test "a limit changes nothing until the values pass it" (lines: Lines) {
-  dialect = each(shell, docker, python_dotenv)
-  given = variables([("A", "given")])
-  text = file_of(lines)
-  unlimited = envfiles.examine(text, dialect, given).lines
-  var total = 0
-  for index, meaning in unlimited {
-    :sets(setting) = meaning else continue
-    if setting.value.is_empty() { continue }
-    total += setting.value.size
-    expect envfiles.examine(text, dialect, given, total - 1) fails TooLarge { line: index + 1 }
-  }
-
-  expect envfiles.examine(text, dialect, given, total).lines == unlimited
-}
-
-type Name = a | b | c
 type Word = digit(u8) | reference(Name)
 type Words = List<Word> where it.size <= 3
 type Assignments = List<(Name, Words)> where it.size <= 8
@@ -183,128 +135,4 @@ test "every short file that sets, copies and clears names agrees with a plain mo
     expected = order.filter_map(name => "{name.name}=<{try try value_after(steps, name)}>")
     expect shown(text, python_dotenv, variables([("a", "given")])) == expected.join(" ")
   }
-}
-
-test "a reference to what an unreadable line set gets no value and no spelling" {
-  first = each("BASE=~/app", "BASE=$(pwd)", "export A=1 BASE=/app", ". ./base.env")
-  comparison = envfiles.compare("{first}\nLOG=$\{BASE\}/log\n", [shell, docker])
-  disagreement = comparison.disagreements.last() else panic("docker has no references")
-  expect disagreement.line == 2 and disagreement.rivals[0].dialects == ["shell"]
-  expect disagreement.rivals[0].meaning is :refused(_)
-  expect disagreement.rivals[0].spelling is none
-}
-
-// A line, with the names that a shell might really set there if the package can't read it.
-data Sample { text: Text, hidden: List<Text> = [] }
-
-// Writes a file in which each line that can't be read gives its names this value.
-fn with_outcome(samples: [Sample], value: Str) -> Text {
-  file(samples.flat_map(sample => if sample.hidden.is_empty() {
-    [sample.text]
-  } else {
-    sample.hidden.map(name => "{name}={value}")
-  }))
-}
-
-test "a line gets a value just when it doesn't depend on what an unreadable line did" {
-  dialect = each(shell, Dialect { ..shell, bad_lines: :skipped })
-  var choices: List<Sample> = [
-    Sample { text: "a=1" },
-    Sample { text: "b=$a" },
-    Sample { text: "a=$b" },
-    Sample { text: `b=${b:-$a}` },
-    Sample { text: "a=$(pwd)$b", hidden: ["a"] },
-    Sample { text: "export b=~", hidden: ["b"] },
-    Sample { text: "b=x;a=y", hidden: ["a", "b"] },
-    Sample { text: `export "$pair"`, hidden: ["a", "b"] },
-  ]
-
-  // These only spoil the file for a reader that doesn't skip them.
-  if dialect.bad_lines is :fatal {
-    choices.push(Sample { text: "export c=1 a=2", hidden: ["a", "c"] })
-    choices.push(Sample { text: ". ./other", hidden: ["a", "b"] })
-  }
-
-  given = variables([("b", "given")])
-  for samples in sequences_up_to(choices, 4) {
-    last = samples.last() else continue
-    if not last.hidden.is_empty() { continue }
-    outcomes = ["one", "two"].map(value => {
-      lines = envfiles.examine(with_outcome(samples, value), dialect, given).lines
-      lines[lines.size - 2]
-    })
-
-    text = unended_file(samples.map(sample => sample.text))
-    meaning = envfiles.examine(text, dialect, given).lines[samples.size - 1]
-    expect if outcomes[0] == outcomes[1] { meaning == outcomes[0] } else { meaning is :refused(_) }
-  }
-}
-
-test "a name that an unreadable line gives a default has no value" {
-  text = file([`URL=http://db:${PORT:=5432}`, `ADDR=db:${PORT}`])
-  comparison = envfiles.compare(text, [shell, python_dotenv], max_total_size: test_limit)
-  expect comparison.disagreements.map(each => each.line) == [1, 2]
-  expect comparison.readings[1].get("ADDR") == "db:"
-  expect comparison.report().contains("shell: it refers to PORT, which an unreadable line may set")
-  expect comparison.blocked == []
-}
-
-test "nor has one that its arithmetic may change" {
-  text = file(["N=1", each("A=$((N+=1))", "A=$((N++))"), `B=${N}`])
-  comparison = envfiles.compare(text, [shell, python_dotenv], max_total_size: test_limit)
-  expect comparison.disagreements.map(each => each.line) == [2, 3]
-  expect comparison.readings[0].lines[2] == :refused(:unknown_reference("N"))
-  expect comparison.blocked == [Setting { name: "N", value: "1" }]
-}
-
-test "a command in a bad assignment isn't followed" {
-  text = file(["N=1", "A=$(date)", `B=${N}`])
-  comparison = envfiles.compare(text, [shell, python_dotenv], max_total_size: test_limit)
-  expect comparison.disagreements.map(each => each.line) == [2]
-  expect comparison.blocked.has(Setting { name: "B", value: "1" })
-}
-
-// A part of a value. The @ stands for a name, and `may_set` says whether the part may set it.
-table Part      | text: Str       | may_set: Bool {
-  word          | "@"             | false
-  reference     | `${@:-1}`       | false
-  command       | "$(@)"          | false
-  not_in_braces | `$@:=1}`        | false
-  assignment    | ";@=1"          | true
-  if_unset      | `${@=1}`        | true
-  if_empty      | `${@:=1}`       | true
-  nested        | `${z:-${@:=1}}` | true
-  sum           | "$((1 + @))"    | true
-  increment     | "$((++@))"      | true
-}
-
-type Parts = List<(Part, Name)> where it.size <= 4
-
-test "a bad assignment leaves in doubt just the names that its parts may set" (
-  parts: Parts,
-  is_quoted: Bool,
-) {
-  var value = "", in_doubt = List<Name>(), is_after_arithmetic = false
-  for (part, name) in parts {
-    value.add(".{part.text.replace("@", "{name.name}_1")}")
-    if part is :sum | :increment { is_after_arithmetic = true }
-    if part.may_set or is_after_arithmetic { in_doubt.push(name) }
-  }
-
-  bad = if is_quoted { "BAD=\"$?\n{value}\"" } else { "BAD=$?{value}" }
-  for name in Name.all {
-    text = "{name.name}_1=old\n{bad}\nSEEN=${name.name}_1"
-    expect envfiles.examine(text, shell).lines.last()
-      == if in_doubt.has(name) {
-        :refused(:unknown_reference("{name.name}_1"))
-      } else {
-        sets("SEEN", "old")
-      }
-  }
-}
-
-test "where a name in braces needn't be an identifier, nor need one that's given a default" {
-  dialect = Dialect { name: "ours", unquoted: Style { expands: true, unsupported: ['$'] } }
-  expect envfiles.examine(file([`A=${a.b:=1}`, `B=${a.b}`]), dialect).lines[1]
-    == :refused(:unknown_reference("a.b"))
 }

@@ -1,3 +1,5 @@
+// A comparison's report. A rewrite's is tested in rewriting.tests.
+
 import envfiles { compare }
 import envfiles/presets { docker, python_dotenv, shell }
 

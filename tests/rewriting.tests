@@ -1,9 +1,9 @@
+// Examples of rewrites and their reports. rewrite_rules.tests checks many more files.
+
 import envfiles { Change, Dialect, Obstacle, TooLarge, Variables, compare, rewrite }
 import envfiles/presets { docker, python_dotenv, shell }
-import ./helpers { file, kinds, obstacles, outcome, rewritten, test_limit, variables }
+import ./helpers { all_three, file, kinds, obstacles, outcome, rewritten, test_limit, variables }
 import ./samples { lenient }
-
-const all_three: List<Dialect> = [shell, docker, python_dotenv]
 
 test "a file that's read alike comes back byte for byte" {
   text = "  A=1\n\n#c\nB=x/y"
@@ -82,9 +82,7 @@ test "an unreadable line is named for what it assigns first, and not for all tha
   ]
 }
 
-test "a line that clears a name, or a comment that a target refuses, has no safe form" {
-  expect obstacles(file(["A=1", "A", `B=${A}`]), python_dotenv, [shell])
-    == [Obstacle { line: 2, name: "A", reason: :no_safe_form }]
+test "a comment that a target refuses has no safe form" {
   expect obstacles(each("# a\rB=2\n", "#{"x".repeat(65_535)}\n"), shell, all_three)
     == [Obstacle { line: 1, name: none, reason: :no_safe_form }]
 }
@@ -171,29 +169,6 @@ test "there's no safe form if the comment or the export has no place" {
     == expected
 }
 
-test "only a reference that's used, and has no default, needs its name to be set" {
-  expect obstacles(file(["A=1", `B=$A${C:-d}${A:-$D}${E:-$F}$G`]), shell, [docker])
-    == [Obstacle { line: 2, name: "B", reason: :unset_name("F") }]
-
-  text = file(["A=1", `B=${C:-d}${A:-$D}$A`])
-  expect rewritten(text, shell, [docker]) == file(["A=1", "B=d11"])
-  expect kinds(text, shell, [docker]) == [(2, :flattened(["C", "A", "D"]))]
-}
-
-test "a name that has been cleared is empty, and can be flattened" {
-  clearing = Dialect { ..docker, lone_name: :clears }
-  expect rewritten(file(["A", `B=${A}/x`]), python_dotenv, [clearing]) == file(["A", "B=/x"])
-}
-
-test "a lone name that inherits is a reference, whether or not it was passed" {
-  given = variables([("TOKEN", "s3cret")])
-  expect rewritten("TOKEN\n", docker, all_three, given) == "TOKEN=s3cret\n"
-  expect kinds("TOKEN\n", docker, all_three, given) == [(1, :flattened(["TOKEN"]))]
-  expect obstacles(file([each("#", "TOKEN=1"), "TOKEN"]), docker, [shell])
-    == [Obstacle { line: 2, name: "TOKEN", reason: :unset_name("TOKEN") }]
-  expect rewritten("TOKEN\n\r\n", docker, [Dialect { ..shell, lone_name: :ignored }]) == "TOKEN\n\n"
-}
-
 test "an obstacle counts even if it's overridden, and causes no others" {
   text = file([`A=${U}/a`, `B=${A}`, "A=1", "UID=2", `C=${UID}`, `D="x\\`, `"`, `E=x"y`])
   expect obstacles(text, python_dotenv, [docker, Dialect { ..docker, reserved_names: ["UID"] }])
@@ -215,13 +190,6 @@ test "a statement that a target would run on can only stay at the end" {
   expect rewritten("A=x\\\nB=y\\", docker, [shell]) == "A='x\\'\nB=y\\"
 }
 
-test "the size limit doesn't count what a target would make of the old text" {
-  expect rewrite(`A="abc"`, shell, [docker], max_total_size: 3) is :done("A=abc\n", _)
-
-  // The shell would double this value a hundred times.
-  expect rewrite("A=x\n" + "A=$A$A\n".repeat(100), docker, [shell]) is :done(_, _)
-}
-
 test "references are kept, whether or not their names were passed" {
   given = each(home(), variables([]))
   targets = [shell, python_dotenv]
@@ -235,18 +203,6 @@ test "references are kept, whether or not their names were passed" {
   expect rewritten(shop, shell, targets, given) == text
   expect kinds(shop, shell, targets, given) == [(4, :respelled), (5, :respelled)]
   expect rewrite(text, shell, targets, given) == :done(text, [])
-}
-
-test "a lone name becomes a reference to itself" {
-  text = file(["MSG=50% off # sale", "TOKEN"])
-  targets = [shell, python_dotenv]
-  given = variables([("TOKEN", "s3cret")])
-  expect rewritten(text, docker, targets, given) == file(["MSG='50% off # sale'", `TOKEN=${TOKEN}`])
-  expect obstacles(text, docker, targets)
-    == [Obstacle { line: 2, name: "TOKEN", reason: :unset_name("TOKEN") }]
-
-  // Here the reference would see the earlier line, and the lone name doesn't.
-  expect rewritten("TOKEN=1\nTOKEN\n", docker, targets, given) == "TOKEN=1\nTOKEN=s3cret\n"
 }
 
 test "a value is flattened if a target would treat its default differently" {

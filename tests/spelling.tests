@@ -1,3 +1,5 @@
+// Spelling one setting, with no file around it.
+
 import envfiles { Dialect, spell }
 import envfiles/dialects { Quote, References, Style }
 import envfiles/presets { docker, python_dotenv, shell }

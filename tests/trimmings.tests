@@ -1,3 +1,5 @@
+// What a spelling keeps of its statement's export and comment.
+
 import envfiles { Dialect, compare, examine }
 import envfiles/presets { docker, python_dotenv, shell }
 import ./helpers {
@@ -53,12 +55,6 @@ test "a comment is found right after a quote, and on a statement's last line" {
 
 test "a # after an escaped space is part of the value, and the next starts the comment" {
   expect spellings(`A=x\ #1 #2`, [shell, python_dotenv])[0] == "A='x #1' #2\n"
-}
-
-test "a name that inherits its value keeps its export and its comment" {
-  inheriting = Dialect { ..python_dotenv, lone_name: :inherits }
-  comparison = compare("export X # mine", [inheriting, shell], variables([("X", "1")]))
-  expect comparison.disagreements[0].rivals[0].spelling == "export X=1 # mine\n"
 }
 
 test "a name that only looks like an export isn't one" {

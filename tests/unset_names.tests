@@ -32,6 +32,15 @@ test "a chain of lines is followed, through the latest that sets each name" {
     == file([defaulted, b, "C=/h/b"])
 }
 
+test "only a reference that's used, and has no default, needs its name to be set" {
+  expect obstacles(file(["A=1", `B=$A${C:-d}${A:-$D}${E:-$F}$G`]), shell, [docker])
+    == [Obstacle { line: 2, name: "B", reason: :unset_name("F") }]
+
+  text = file(["A=1", `B=${C:-d}${A:-$D}$A`])
+  expect rewritten(text, shell, [docker]) == file(["A=1", "B=d11"])
+  expect kinds(text, shell, [docker]) == [(2, :flattened(["C", "A", "D"]))]
+}
+
 test "the defaults inside an unused one are skipped with it, but are still named" {
   text = file(["A=1", `B=${A:-${C:-x}$U}$V`])
   expect obstacles(text, shell, [docker])
