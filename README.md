@@ -1,7 +1,12 @@
 # envfiles
-A Stet package that reads a file of `NAME=value` lines the way each of your programs does, and points out the lines that they'd understand differently. For each one it gives the rival values and, where it can, a spelling that they all read alike. If you know which program has the file right, it can also rewrite the whole file for the others.
+A team often shares one file of `NAME=value` lines among a launcher script, a container tool and an application, and each of those reads it a little differently. To a shell, `REGION="eu-west"` means `eu-west`. To docker, the quotes are part of the value.
 
-Add it with `stet add PATH/TO/envfiles team/envfiles`, and then:
+This Stet package reads such a file the way each of your programs does. It can **compare** their readings, to point out the lines that they'd understand differently and suggest spellings that they all read alike. If you know which program has the file right, it can also **rewrite** the whole file for the others. It never runs anything in the file, and never looks at your environment.
+
+Add it to your project with `stet add PATH/TO/envfiles team/envfiles`.
+
+## Compare a file
+A *dialect* describes how one program reads a file. Give `compare` the text and the dialects that you care about.
 
 ```stet
 import team/envfiles
@@ -21,23 +26,39 @@ line 2: REGION="eu-west"
     no spelling was found for all
 portable: PORT
 ```
-demo/main.stet is a longer example.
 
-| Call | What it returns |
-|-|-|
-| `compare(text, dialects, variables)` | Each dialect's reading, the `portable` settings and the `disagreements`. `is_clean()` says whether every line is readable and read alike, and `report()` writes it out, values included. |
-| `disagreement.mend(text, rival)` | The text with that rival's spelling in place of its `statement`. It's none if there's no spelling, or if that statement is no longer at its line. A spelling can move the lines below it, so to use several, start with the last. |
-| `rewrite(text, source, targets, variables)` | A text in which every target finds the source's settings, with its changes, or else every obstacle. `report()` lists either, without values. |
-| `read(text, dialect, variables)` | One dialect's settings, in order. It fails at the first line that it can't read. |
-| `examine(text, dialect, variables)` | One dialect's reading, with its `settings()`, its `problems()` and the meaning of every line. |
-| `spell(name, value, dialects)` | An assignment that they all read as that value, or none. It has no `export` and no comment, and ends in LF. |
+PORT is *portable*, since every dialect gives it the same value. Line 2 is a *disagreement*, and each way of understanding it is a *rival*. The file doesn't say which rival you meant, so each gets its own *spelling* if one can be found, and you choose. A comparison has these as its `portable` and `disagreements` fields, and `is_clean()` says whether every line is readable and read alike.
 
-`variables` is an optional Map, and is all that a reference sees besides earlier lines. References can double a value on every line, so pass `max_total_size` for a file that you don't trust.
+Some lines *spoil* the file. That's a line that makes a reader refuse the whole file, or one that's *unsupported* because its effect can't be worked out, such as a shell's `$(date)`, `~/bin` or `${A%x}`. While a file has such a line, nothing in it is portable, and the settings that otherwise agree are listed as `blocked`.
 
-A rival's spelling keeps its statement's `export` if every dialect allows one. It also keeps a trailing comment, if all of that rival's dialects take it for one. So for the shell and python-dotenv, `export B=two words # note` becomes `export B='two words' # note`. Where a comment beside the value would change it for some dialect, as it does for docker, the spelling has it on a line above. If neither place is safe, there's no spelling.
+### Use a spelling
+`mend` returns the text with a rival's spelling in place. A spelling can move the lines below it, so work from the last disagreement up. This program takes the shell's side each time.
 
-## Rewriting a file
-The source is the dialect whose reading is right. It needn't be one of the targets, so each reader can have its own file.
+```stet
+import team/envfiles
+import team/envfiles/presets { docker, shell }
+
+fn main() {
+  var text = "TIMEOUT=30 # seconds\nREGION=\"eu-west\"\n"
+  comparison = envfiles.compare(text, [shell, docker])
+  for disagreement in reverse comparison.disagreements {
+    rival = disagreement.rivals.first_where(each => each.dialects.has("shell")) else continue
+    if disagreement.mend(text, rival) is some(mended) { text = mended }
+  }
+
+  Console.print(text)
+}
+```
+```
+# seconds
+TIMEOUT=30
+REGION=eu-west
+```
+
+A spelling keeps the line's comment, and here moves it above, since docker would take it for part of the value. It keeps an `export` if every dialect allows one, and a Windows line end unless some dialect would misread that. `mend` returns none if the rival has no spelling, or if the text at that line has changed.
+
+## Rewrite a file
+Give `rewrite` the *source*, which is the dialect whose reading is right, and the *targets* that should get the same settings. The source needn't be one of the targets, so each reader can have its own file. References such as `$HOME` see only earlier lines and the variables that you pass.
 
 ```stet
 import team/envfiles
@@ -65,40 +86,42 @@ APP=My Shop
 CACHE=/home/shop/.cache
 ```
 
-**A rewrite holds for the variables that you passed.** With others, the targets may differ from the source again. A flattened value holds what its references expanded to, so the new text and its changes may have your secrets in them.
-
-A statement stays, byte for byte, if every target reads it as the source does, below the new text so far. Otherwise it's a `Change`, with its `line` in the old text, its `old_text`, its `new_text` and one of these kinds.
+The result is `:done(new_text, changes)`. A statement stays byte for byte if every target already reads it as the source does. Any other is listed as a `Change`, with its `line` in the old text, its `old_text`, its `new_text` and one of these kinds.
 
 | Kind | What became of it |
 |-|-|
-| `respelled` | An assignment was spelled for the targets. It keeps its `export` and comment as a spelling does, and its references as `${NAME}` or `${NAME:-default}`. A lone name that inherits counts as a reference to itself. |
-| `flattened(names)` | The same, but some target wouldn't have got the value from its references, so it's now a plain value. So is a lone name below an assignment to that name, as in docker's `LOG=info` and then `LOG`, since a reference would see that line and not your environment. |
-| `trimmed` | A blank line became an empty one, or a comment now starts at its `#` and has no CR before its line end. |
-| `commented_out` | Any other line that sets nothing, such as `export A`, has `# ` in front. |
+| `respelled` | An assignment was written for the targets. It keeps its comment, `export` and line end as a spelling does, and its references as `${NAME}` or `${NAME:-default}`. |
+| `flattened(names)` | Some target wouldn't have got the value from its references, so it's now a plain value. |
+| `trimmed` | A blank line became an empty one, or a comment now starts at its `#`. |
+| `commented_out` | Any other line that sets nothing, such as `export A`, now has `# ` in front. |
 
-If some statement can't be rewritten, the result is `:obstructed(obstacles)`, and there's no text. Each `Obstacle` has its `line`, its `name` if it has one, and the first of these reasons that applies. Only the first kind can cause others below it.
+If some statement can't be rewritten, there's no text, and the result is `:obstructed(obstacles)`. Each `Obstacle` has its `line`, its `name` if it has one, and the first of these reasons that applies.
 
 | Reason | What it means |
 |-|-|
-| `unreadable(reason)` | The source can't read it, even if it would skip it. |
-| `unset_name(name)` | It would have to be flattened, and rests on a name that isn't set, with no default. That may be by way of earlier lines, as in `DATA=$HOME/data` and then `LOG=${LOG_DIR:-$DATA/log}`. Pass that name. |
+| `unreadable(reason)` | The source can't read it, even if it would skip it. This is the only kind that can cause other obstacles below it. |
+| `unset_name(name)` | It would have to be flattened, but its value rests on a name that isn't set and has no default. Pass that name as a variable. |
 | `no_spelling(targets)` | These targets have no spelling for its name and value, even alone. |
 | `no_shared_spelling` | Each target has a spelling, but none suits them all. A file for each would serve. |
 | `no_safe_form` | It can't stay and has no other safe form, as with a line that clears a name. |
 
-## How new lines end
-A change in a rewrite, or a rival's spelling, ends as the last line of the statement that it replaces did, in CR LF or LF. So does each of its lines. A last statement with no line end takes that of the line above it, or LF if there's none. A comparison's report shows a spelling's lines without their line ends.
+## Other calls
+| Call | What it does |
+|-|-|
+| `read(text, dialect)` | It returns one dialect's settings in order, and fails at the first line that it can't read. |
+| `examine(text, dialect)` | It carries on past such lines, and returns a reading with its `settings()`, its `problems()` and the meaning of every line. |
+| `spell(name, value, dialects)` | It returns an assignment that they all read as that value, or none. That has no `export` and no comment, and ends in LF. |
 
-**Where a reader would misread CR LF, that statement's new lines all end in LF.** The shell takes the CR after `A=1` for part of the value, so a Windows file that's rewritten or mended for it can still have mixed line ends, and converting those to CR LF would break it. A line that has no room for the CR within a reader's limit gets LF too.
+`compare`, `rewrite`, `read` and `examine` all take an optional Map of `variables`, and an optional `max_total_size`. References can double a value on every line, so pass that limit, in bytes, for a file that you don't trust. The call fails with `TooLarge` if the values come to more.
 
 ## Dialects
 | Preset | The reader |
 |-|-|
-| `shell` | A POSIX shell that runs `set -a; . ./file`. It has names of its own, which are listed below |
+| `shell` | A POSIX shell that runs `set -a; . ./file` |
 | `docker` | `docker run --env-file`, and not Compose |
 | `python_dotenv` | `dotenv_values` in python-dotenv 1.2 |
 
-To describe another, fill in a `Dialect`. dialects.stet explains every field.
+To describe another reader, fill in a `Dialect`. dialects.stet explains every field.
 
 ```stet
 import team/envfiles
@@ -116,68 +139,79 @@ const launcher: Dialect = Dialect {
 fn main() {
   variables: envfiles.Variables = Map.of_pairs([("HOME", "/home/shop")])
   for setting in envfiles.read(`export CACHE = "$HOME/cache" # note`, launcher, variables) {
-    Console.print("{setting.name} is {setting.value}")  // CACHE is /home/shop/cache
+    Console.print("{setting.name} is {setting.value}")
   }
 }
 ```
+```
+CACHE is /home/shop/cache
+```
 
-Nothing is ever run. A line whose effect can't be worked out, such as a shell's `$(date)`, `~/bin` or `${A%x}`, is reported as unsupported, and a reference to a name that it may have set gets no value. While a file has such a line, or one that makes a reader refuse it all, nothing in it is portable, and the settings that otherwise agree are listed as `blocked`.
-
-A bad assignment is taken to have set its own name, any other that's written before an `=` in it, the NAME of any `${NAME:=` in it, and every name that's written after a `$((` in it. That's the limit: a command inside it, as in `A=1; unset B`, isn't followed, and nor is a here-document. So `blocked`, and the values that are shown for a spoiled file, are only what its other lines say.
-
-### A reader's own names
-A dialect can list two kinds of names, which are matched exactly. A name in both is reserved. Of the presets, only the shell has any.
+A reader can also have names of its own, which a dialect lists. Of the presets, only the shell has any.
 
 | List | What's unsupported | The shell's |
 |-|-|-|
 | `reserved_names` | A line that assigns one or refers to one, whatever you pass | UID, EUID, PPID, GROUPS, RANDOM, SRANDOM, SECONDS, EPOCHSECONDS, EPOCHREALTIME, LINENO, OPTIND, IFS, SHLVL, SHELLOPTS, BASHOPTS, BASHPID |
-| `supplied_names` | A reference to one, even with a default, unless an earlier line or your `variables` give it a value | PWD, PATH, HOSTNAME, SHELL, TERM, OSTYPE, HOSTTYPE, MACHTYPE |
+| `supplied_names` | A reference to one, even with a default, unless an earlier line or your variables give it a value | PWD, PATH, HOSTNAME, SHELL, TERM, OSTYPE, HOSTTYPE, MACHTYPE |
 
-Such a line's reason is `reserved_name` or `supplied_name`, and `reason.is_unsupported()` covers those too. A reference inside a default that isn't used doesn't count, and nor does a line with no `=`, such as `export UID`.
+## What's proved and what's only tested
+The proofs hold for any text, dialects and variables. They're about this package's own reading of each line, with the variables that you passed. That this reading matches the real programs is only tested.
 
-These lists are the limit: any other name, such as `BASH_VERSION`, is taken to be ordinary. A value that you pass is taken on trust, so pass the PWD that the shell will really have.
+### Proved
+- **You can trust "portable".** A setting is portable exactly when every dialect ends up with that value for it and no line spoils the file. If they agree but some line does spoil it, the setting is blocked.
+- **No difference is missed or made up.** A line is a disagreement exactly when two dialects differ in what it sets or clears, or in whether they can read it. It's shown with its own text, and with what each dialect makes of it. A comparison is clean exactly when it has no such line, and no line that every dialect refuses.
+- **A reference sees only earlier lines and your variables.**
+- **You get each name once,** in the order that the file first sets it, with the last value that it was given. A name that ends up cleared is left out.
+- **A line that can't be read is never passed over.** `examine` lists exactly those lines. `read` never succeeds if there's one, and a rewrite gives it as an obstacle. A rewrite that has no text always names an obstacle, and changes and obstacles come in line order.
+- **A spelling stands for one whole statement,** and keeps its comment if all of that rival's dialects take it for one. None is offered for a line that some dialect takes as part of an earlier value, or for a name that one of them reserves.
+- **Every call finishes without a panic,** unless memory runs out, or you give `compare` no dialects or `rewrite` no targets. The values that a reading sets never come to more than `max_total_size`.
 
-## What's proved
-These hold for any text, dialects and variables.
-- Every call finishes, and none panics, unless memory runs out or you give `compare` no dialects or `rewrite` no targets.
-- If you pass `max_total_size`, the values that a reading's lines set come to at most that many bytes. Otherwise there's no limit.
-- No spelling is offered for a name that one of the dialects reserves.
-- Every dialect finds the same number of lines. Reading can't reach the environment, or anything else outside.
+### Checked on every call
+It's proved that these two checks are never skipped, but not that a spelling or a rewrite is found whenever there is one.
+- Before a spelling is offered, every dialect parses it, without the rest of the file, and has to find just that value.
+- Before a rewritten text is returned, every target reads it back, and has to find just the source's settings, in order, with no problem. If one didn't, which would be a fault in this package, the call would fail with `FailedCheck`.
 
-The rest are about this package's own reading of each line, with the variables that you passed. How it parses a line and expands its references is only tested, so the real programs may still differ. Below, a line *spoils* the file if it's unsupported, or if it makes a reader refuse the whole file.
+### Only tested
+- **How lines are read** is tested against the dialects' descriptions. That covers quotes, escapes and comments, what references expand to, which lines are unsupported, and which names those may have set. It also covers that `TooLarge` never comes too early.
+- **The presets** are compared with dash, `bash --posix`, the docker client and python-dotenv, where those are installed, on generated, mended and rewritten files. Files with an unsupported line aren't given to the real programs, apart from a fixed set that runs no command.
+- **That a spelling works among the file's other lines** is tested by mending generated files. Each dialect gets the chosen value unless a later line sets or clears that name, and none that could use the file refuses it. It's also tested that a spelling is found for the presets whenever a short one exists.
+- **The rest of a rewrite** is tested against its rules. A file that's already read alike comes back byte for byte, no comment is lost, nothing is flattened without your being told, and no flattened value rests on an unset name.
+- **The details of what's written** are tested by examples and generated files. Those are where a comment goes, whether an `export` is kept, which line end new text gets, how a comparison's results are grouped and ordered, and the text of the reports.
 
-**Reading**
-- A reference sees only earlier lines and your variables.
-- A reading has each name once, in the order that the file first sets it, with the last value that it was given. A name that ends up cleared is left out.
-- A reading's problems are exactly the lines that its dialect refuses. `read` never succeeds if there's such a line, and never blames any other.
+## Known limits
+**Secrets**
+- A comparison's report has the file's values in it. A rewrite's report prints names and not values, but a piece of a secret can be taken for a name, as in `PW=hunter$ecretTail` or the lines of an unquoted key. Keep both reports out of logs if the file has secrets.
+- A rival's spelling holds what its references expanded to. That may be a secret that you passed, or nothing for a name that you didn't. With no HOME, the shell's spelling for `CACHE="$HOME/cache"` is `CACHE=/cache`.
+- A flattened value holds what its references expanded to as well, so a rewritten text and its changes may have your secrets in them.
 
-**Comparing**
-- A setting is portable exactly when every dialect ends up with that value for it, and no line spoils the file for any of them. It's blocked exactly when they all have that value, and some line does spoil it.
-- A line is listed as a disagreement exactly when two dialects differ in what it sets or clears, or in whether they can read it. It's shown with its own text, and each dialect is named in a rival that has its meaning.
-- A line is listed as unreadable exactly when every dialect refuses it.
-- A comparison is clean exactly when it has no disagreement and no unreadable line. Then no dialect refuses any line, and every setting that any of them has is portable.
+**Mending and rewriting**
+- `mend` only checks that the same text is still at that line. So it can replace the wrong one of two equal lines, unless you use it from the last up.
+- A report doesn't show that a spelling needs LF, so use `mend` or the `spelling` field in a Windows file, and don't retype it. The shell takes a CR for part of the value, so a file that's mended or rewritten for it can have mixed line ends, and converting those to CR LF would break it.
+- A rewrite holds for the variables that you passed. With others, the targets may differ from the source again. `export TOKEN` sets nothing, so it's commented out for docker, and the container doesn't get your TOKEN.
+- The search for a spelling tries the usual quotes and escapes, and may miss an odd one. A quote that one line leaves open for a target can also make an obstacle of a later line, such as `# don't edit`, and the report only names the later one.
+- A comment is only kept if the dialect takes it for one. Text that a reader merely ignores after a closing quote can be lost.
 
-**Spelling and rewriting**
-- No spelling is offered for a line that some dialect takes as part of an earlier value.
-- A rival's spelling stands for one whole statement. If that rival's dialects end the statement at different lines, it stands for the shortest.
-- A rival's spelling keeps the statement's trailing comment, if all of that rival's dialects take it for a comment. Otherwise the comment can be lost.
-- If the source can't read some line, a rewrite gives no text, and that line is an obstacle with the source's reason.
-- Changes and obstacles come in line order, with at most one for a line. A rewrite with no text has at least one obstacle.
+**What isn't followed**
+- The names that a bad assignment may set are found as they're written, so bash's `$[N+=1]`, or a name that's split by a continued line, is missed. A command inside one, as in `A=1; unset B`, isn't followed, and nor is a here-document. So the values, spellings and blocked settings of a spoiled file are only what its other lines say.
+- Any name that the shell's lists leave out, such as `BASH_VERSION`, is taken to be ordinary, and can be called portable. A value that you pass is taken on trust, so pass the PWD that the shell will really have.
+- A dialect can't describe every reader. Outside a shell, `${PORT-80}` refers to the name `PORT-80`, and a default is plain text. A reader that lets the environment override the file, as python-dotenv's `load_dotenv` does by default, isn't modeled.
 
-**Checked on every call.** It's proved that these two checks are never skipped, but not that a spelling or a rewrite is found whenever there is one.
-- Before a spelling is offered, every dialect parses it by itself, without the rest of the file. So one from `spell` is proved to set just that value when it's read alone, whatever the variables are.
-- Before a rewritten text is returned, every target reads it back. So each is proved to read it without a problem, and to get just the source's settings, in order. If this check ever failed, which would be a fault in this package, the call would fail with `FailedCheck`.
+**Time and memory**
+- A megabyte takes under a second to compare or rewrite if few lines are disputed. A megabyte of hard passwords has taken 18 to 31 seconds to compare.
+- Each `mend` copies the whole text, so mending 50,000 lines can take about a minute. A rewrite does that job in about a second.
+- `max_total_size` only limits the values. It limits neither the time that a call takes, nor the memory that obstacles take, each of which has its own copy of the name that it blames.
 
-## What's only tested
-- That the parser follows a dialect's description, and that the presets match the real programs. test/real_readers.py compares them with dash, `bash --posix`, the docker client and python-dotenv, where those are installed, on generated files and on those files once mended or rewritten. It compares values, refusals, the lines that python-dotenv skips, and the order, except for the shell. A file with an unsupported line is only checked for having one of the known hard forms, except that the shells get a fixed set whose expansions assign names, to check the values that are shown below those. A shell may accept a spoiled file that has some other command in it.
-- That a spelling works among the file's other lines, and that `mend` puts it there and never over other lines. In the mended file, each dialect ends up with the chosen value unless a later line sets or clears that name, and none that could use the file refuses it. The statements outside the disputed value stay as they were, though their references see the new value.
-- The rest of a rewrite: that a file which is already read cleanly and alike comes back byte for byte, which statements stay, what the others become, which obstacle each gets, and that the check never fails. It's proved that respelling one assignment keeps the comment that was found for it, and that a value which it reports as flattened names all of its references. That a whole rewrite loses no comment, flattens nothing without saying so, not even a lone name, and flattens no value that rests on an unset name, is only tested.
-- Which line end new text gets, and that CR LF never costs a file its rewrite or a rival its spelling. It's proved that the last step of writing an assignment, which adds its comment and line end, tries LF before it gives up.
-- That `TooLarge` only comes once the values pass the limit.
-- Where a comment starts and ends, whether it goes beside the value or above, and that a spelling keeps its `export`.
-- Which lines are refused for a character that a dialect lists as `unsupported`, and so that nothing portable or newly written has one there.
-- Which lines are refused for a reader's own name, and that no value rests on one.
-- The values that references expand to, and which names an unreadable line may have set.
-- The order of the portable settings and of the disagreements, and that a dialect is in only one rival.
-- That a spelling is found when a short one exists for the presets. The search tries the usual quotes and escapes, and may miss an odd one.
-- The reports' text, that a rewrite's has no values, and speed. A file of a megabyte takes under a second to compare or rewrite if few lines are disputed, and up to about 15 seconds if every line needs a hard spelling.
+## Working on the package
+NOTES.md has the rules that must always hold, and the fine points of comments, line ends, lone names and bad lines. demo/main.stet is a longer example.
+
+| Files | What they do |
+|-|-|
+| dialects.stet, presets.stet | They describe readers. |
+| reading.stet, internal/ | They parse a file and expand its references, for one dialect. |
+| spelling.stet, layout.stet | They write one statement, for a comparison or a rewrite. |
+| comparison.stet, mending.stet, safety.stet | They find the disagreements, and the spellings that can safely replace them. |
+| rewriting.stet, judging.stet, place.stet | They rewrite a file, one statement at a time. |
+| report.stet | It writes the reports. |
+| tests/, test/ | The first has the tests, by subject. The second has scripts that time large files and run the real readers. |
+
+Check a change with `stet prove --thorough`, and then `stet test --thorough --scripts`.

@@ -57,7 +57,8 @@ pub data Rival {
   // If this meaning is the intended one, what to write so that every dialect has it. It goes in
   // place of `line_count` lines. It keeps their export prefix if every dialect allows one, and
   // their trailing comment, which may move to a line above the assignment. Its lines end as the
-  // statement did, or in LF if some dialect would misread it with CR LF.
+  // statement did, or in LF if some dialect would misread it with CR LF. It has no references, and
+  // holds what they expanded to: a variable that was passed, or nothing for a name that wasn't.
   spelling: Text?,
   // How many lines the statement takes, from the disagreement's line on. If these dialects differ
   // over that, it's the fewest.

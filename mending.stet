@@ -17,7 +17,8 @@ data Replacement { start: Size, end: Size, setting: read Setting } where start <
 
 // Returns the text with the rival's spelling in place. Returns none if it has no spelling, or if
 // its statement is no longer at that line. A spelling can move the lines below it, so to use
-// several from one comparison, start with the last.
+// several from one comparison, start with the last. Otherwise it can replace the wrong one of two
+// equal lines.
 pub fn Disagreement.mend(self, text: Str, rival: Rival) -> Text? {
   spelling = try rival.spelling
   lines = text.split('\n').list()

@@ -86,7 +86,7 @@ pub fn read(
 // Works out what each line means, and carries on past those that can't be read.
 //
 // References can double a value on every line, so pass `max_total_size` for a file that you don't
-// trust. It limits the bytes in all of the values together.
+// trust. It limits the bytes in all of the values together, and not the time that the call takes.
 pub fn examine(
   text: Str,
   dialect: Dialect,

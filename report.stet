@@ -83,7 +83,8 @@ fn names_of(settings: [Setting]) -> Text {
   }
 }
 
-// Lists the changes or the obstacles, one on each line. It has no values, so it can go in a log.
+// Lists the changes or the obstacles, one on each line. It prints names and not values, but a piece
+// of a secret can be taken for a name, as in PW=hunter$ecretTail, so keep it out of logs too.
 pub fn Rewrite.report(self) -> Text {
   match self {
     :done(_, []) => "no changes"
