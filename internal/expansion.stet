@@ -27,7 +27,7 @@ data Step {
   piece: read Piece,
   // The value that a reference stands for. It's none if there's none, or if its default is used.
   found: Str?,
-  next: Size,  // The index of the piece to go on with.
+  skipped: Size = 0,  // How many of the pieces after it are an unused default.
 }
 
 // Says whether the piece refers to a name that isn't set, and has no default for it.
@@ -37,15 +37,15 @@ fn Scope.step_at(self, at: Size, pieces: [Piece], defaults: Defaults) -> Step {
   proved require at < pieces.size
 
   piece = pieces[at]
-  name = piece.reference() else return Step { piece, found: none, next: at + 1 }
+  name = piece.reference() else return Step { piece, found: none }
   found = @find(name)
-  if piece is not :open_default(_) { return Step { piece, found, next: at + 1 } }
+  if piece is not :open_default(_) { return Step { piece, found } }
 
   // A name that's in doubt may have a value, so its default can't be counted on.
   if (found is some(value) and beats_default(value, defaults)) or @doubts.has(name) {
-    Step { piece, found, next: end_of_default(at, pieces) }
+    Step { piece, found, skipped: size_of_default(pieces[at + 1..]) }
   } else {
-    Step { piece, found: none, next: at + 1 }
+    Step { piece, found: none }
   }
 }
 
@@ -53,20 +53,16 @@ fn beats_default(value: Str, defaults: Defaults) -> Bool {
   not (value.is_empty() and defaults is :if_unset_or_empty)
 }
 
-// Returns the index just past the default that opens at `start`, with any that are inside it.
-fn end_of_default(start: Size, pieces: [Piece]) -> Size {
-  proved require start < pieces.size
-
-  claim start < result <= pieces.size
-
-  var depth = 0
-  for index in start..pieces.size {
-    if pieces[index] is :open_default(_) { depth += 1 }
-    if pieces[index] is :close_default { depth -= 1 }
+// Returns how many of the pieces after a default's opening belong to it, with its closing.
+fn size_of_default(rest: [Piece]) -> Size {
+  var depth = 1
+  for index, piece in rest {
+    if piece is :open_default(_) { depth += 1 }
+    if piece is :close_default { depth -= 1 }
     if depth == 0 { return index + 1 }
   }
 
-  pieces.size
+  rest.size
 }
 
 // Returns why a piece can't be expanded.
@@ -102,7 +98,7 @@ pub fn expand(pieces: [Piece], dialect: Dialect, scope: Scope, room: Size) -> Te
   claim if pieces.is_empty() { succeeds and result == "" }
   claim if pieces is [:literal(text)] { succeeds and (result is none or result == text) }
 
-  var value: Text? = "", refusal: Reason? = none, at: Size = 0
+  var value: Text? = "", refusal: Reason? = none, at = 0
   while at < pieces.size {
     step = scope.step_at(at, pieces, dialect.references.defaults)
     if scope.refusal(step, dialect) is some(reason) {
@@ -115,7 +111,7 @@ pub fn expand(pieces: [Piece], dialect: Dialect, scope: Scope, room: Size) -> Te
       add_step(edit value, step, dialect.references.unset, room)
     }
 
-    at = step.next
+    at += 1 + step.skipped
   }
 
   if refusal is some(reason) { fail reason }
@@ -134,7 +130,7 @@ pub fn first_unset_name(
   scope: Scope,
   rests_on: UnsetNames,
 ) -> Frozen<Text>? {
-  var at: Size = 0
+  var at = 0
   while at < pieces.size {
     step = scope.step_at(at, pieces, defaults)
     if step.piece.reference() is some(name) {
@@ -142,7 +138,7 @@ pub fn first_unset_name(
       if step.is_unset() { return Frozen.of(copy name) }
     }
 
-    at = step.next
+    at += 1 + step.skipped
   }
 
   none
